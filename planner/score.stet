@@ -1,0 +1,86 @@
+// How good a path is, and how that changes from tick to tick.
+
+// Scores are compared field by field, and the lower one is better. A collision is a tick spent over
+// an earlier overlay. No saving makes up for one, so the best path only collides if every path
+// does.
+pub data Score { collisions: i128 = 0, cost: i128 = 0, moves: Int = 0 }
+Score is Ordered
+
+// What each tick adds to a score.
+pub data Rate { collisions: Int = 0, cost: Int = 0 }
+
+// A score that grows at a steady rate, and is `base` at tick 0.
+pub data Line { base: Score = Score {}, rate: Rate = Rate {} }
+
+pub fn Score.plus(self, other: Score) -> Score {
+  Score {
+    collisions: @collisions + other.collisions,
+    cost: @cost + other.cost,
+    moves: @moves + other.moves,
+  }
+}
+
+pub fn Score.minus(self, other: Score) -> Score {
+  Score {
+    collisions: @collisions - other.collisions,
+    cost: @cost - other.cost,
+    moves: @moves - other.moves,
+  }
+}
+
+pub fn Rate.plus(self, other: Rate) -> Rate {
+  Rate { collisions: @collisions + other.collisions, cost: @cost + other.cost }
+}
+
+pub fn Rate.negated(self) -> Rate { Rate { collisions: -@collisions, cost: -@cost } }
+
+pub fn Rate.over(self, ticks: Int) -> Score {
+  Score { collisions: i128(@collisions) * ticks, cost: i128(@cost) * ticks }
+}
+
+pub fn Rate.is_rising(self) -> Bool { (@collisions, @cost) > (0, 0) }
+
+pub fn Line.at(self, tick: Int) -> Score { @base.plus(@rate.over(tick)) }
+
+pub fn Line.plus(self, other: Line) -> Line {
+  Line { base: @base.plus(other.base), rate: @rate.plus(other.rate) }
+}
+
+pub fn Line.minus(self, other: Line) -> Line {
+  Line { base: @base.minus(other.base), rate: @rate.plus(other.rate.negated()) }
+}
+
+pub fn Line.raised(self, by: Score) -> Line { Line { ..self, base: @base.plus(by) } }
+
+// Returns the line that has each of this one's scores `ticks` later.
+pub fn Line.delayed(self, ticks: Int) -> Line { Line { ..self, base: @at(-ticks) } }
+
+// Returns a tick after `now`, and no later than `limit`, before which the two lines stay in the
+// order that they have now.
+pub fn Line.keeps_order_until(self, other: Line, now: Int, limit: Int) -> Int {
+  require now < limit
+  claim now < result <= limit
+
+  gap = @minus(other)
+  gap_now = gap.at(now)
+  if gap_now.collisions != 0 or gap.rate.collisions != 0 {
+    now + ticks_with_same_sign(gap_now.collisions, gap.rate.collisions, limit - now)
+  } else {
+    now + ticks_with_same_sign(gap_now.cost, gap.rate.cost, limit - now)
+  }
+}
+
+// Counts the ticks, up to `limit`, for which a number keeps its sign as it changes by `rate` a
+// tick.
+fn ticks_with_same_sign(value: i128, rate: Int, limit: Int) -> Int {
+  require limit > 0
+  claim 0 < result <= limit
+  claim every ticks in 0..result { is_same_sign(value, value + rate * ticks) }
+  claim result == limit or not is_same_sign(value, value + rate * result)
+
+  if (value + i128(rate) * (limit - 1)).sign() == value.sign() { return limit }
+  if value == 0 { return 1 }
+  Int((value.abs() - 1) / i128(rate).abs() + 1)
+}
+
+spec fn is_same_sign(a: Int, b: Int) -> Bool { (a < 0) == (b < 0) and (a > 0) == (b > 0) }
