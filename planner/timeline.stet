@@ -1,0 +1,22 @@
+// What the caller knows about the picture: what's important when, and where the scenes change.
+
+import ./geometry { Rect, Span, Tick }
+
+pub type Weight = Int where 0 <= it <= 1 << 32
+
+// Something that shouldn't be covered. `weight` is what hiding all of it for one tick costs.
+pub data Region { rect: Rect, during: Span, weight: Weight = 100 }
+
+// Neither list has to be in order.
+pub data Timeline { regions: List<Region> = [], scene_changes: List<Tick> = [] }
+
+// Returns what an overlay at `rect` costs for each tick of this region. That's the share of the
+// weight that it hides, rounded up so that hiding a sliver is never free.
+pub fn Region.cost_per_tick(self, rect: Rect) -> Int {
+  claim 0 <= result <= @weight
+  claim (result > 0) == (@weight > 0 and @rect.overlaps(rect))
+
+  hidden = @rect.intersection(rect) else return 0
+  @weight.mul_div(hidden.area(), @rect.area(), :ceiling)
+    else panic("a share fits, as the whole does")
+}
