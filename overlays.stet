@@ -4,9 +4,79 @@
 pub module
 
 import ./planner/geometry
+import ./planner/moves { MovePrices }
+import ./planner/overlay as model
+import ./planner/placing { Obstacle }
+import ./planner/timeline as picture
 
 pub type Tick = geometry.Tick
 pub type Coordinate = geometry.Coordinate
 pub type Extent = geometry.Extent
 pub type Span = geometry.Span
 pub type Rect = geometry.Rect
+pub type Weight = picture.Weight
+pub type Region = picture.Region
+pub type Timeline = picture.Timeline
+pub type MoveCost = moves.MoveCost
+pub type MoveCosts = moves.MoveCosts
+pub type Ticks = model.Ticks
+pub type Overlay = model.Overlay
+pub type Placement = model.Placement
+pub type Track = model.Track
+
+// There's a track for each overlay, in the order that they were given.
+pub data Plan { tracks: List<Track> }
+
+// Every path that an overlay may take runs into one that was placed before it. The path that does
+// so for the least time meets `blocker` at the tick `at`. Both overlays are given by index and by
+// name.
+pub data NoRoom { overlay: Size, name: Text, blocker: Size, blocker_name: Text, at: Tick }
+
+NoRoom is Shown {
+  fn text(self) -> Text {
+    "there's no room for \"{@name}\": \"{@blocker_name}\" is in its way at tick {@at}"
+  }
+}
+
+// Takes the overlays in priority order, and gives each the cheapest path that stays clear of those
+// before it.
+pub fn plan(timeline: Timeline, overlays: [Overlay], move_costs: MoveCosts) -> Plan fails NoRoom {
+  prices = MovePrices.new(move_costs, timeline.scene_changes)
+  var tracks = List.filled(overlays.size, Track { placements: [], cost: 0 })
+  for index in priority_order(overlays) {
+    overlay = overlays[index]
+    regions = timeline.regions.filter(region => region.during.overlaps(overlay.during))
+    obstacles = obstacles_during(overlay.during, tracks)
+    track = placing.best_track(overlay, regions, obstacles, prices)
+    if placing.find_collision(track, obstacles) is some(collision) {
+      fail NoRoom {
+        overlay: index,
+        name: overlay.name,
+        blocker: collision.overlay,
+        blocker_name: overlays[collision.overlay].name,
+        at: collision.at,
+      }
+    }
+
+    tracks[index] = track
+  }
+
+  Plan { tracks }
+}
+
+fn priority_order(overlays: [Overlay]) -> List<Size> {
+  var order = List.filled_by(overlays.size, index => Size(index))
+  order.sort_with((a, b) => overlays[a].priority > overlays[b].priority)
+  order
+}
+
+fn obstacles_during(span: Span, tracks: [Track]) -> List<Obstacle> {
+  var obstacles = List<Obstacle>()
+  for overlay, track in tracks {
+    for placement in track.placements {
+      if placement.during.overlaps(span) { obstacles.push(Obstacle { overlay, placement }) }
+    }
+  }
+
+  obstacles
+}

@@ -1,0 +1,36 @@
+// An overlay, and the track that's planned for it.
+
+import ./geometry { Rect, Span, Tick }
+
+pub type Ticks = Int where it >= 0
+
+// Something to show over the picture.
+pub data Overlay {
+  name: Text,
+  during: Span,
+  // Where it may go, with the favorite first. These needn't be the same size.
+  positions: List<Rect>,
+  // The least time that it stays in a position. If it's shown for less than this, it doesn't move.
+  min_hold: Ticks = 0,
+  is_still: Bool = false,
+  // A higher one is placed first. Equals are placed in the order that they're listed.
+  priority: Int = 0,
+} where positions.size > 0
+
+// A stay in one place. `position` is the index of `rect` in the overlay's `positions`.
+pub data Placement { during: Span, rect: Rect, position: Size }
+
+// One overlay's path. Each placement starts as the one before it ends. `cost` is for all that it
+// covers and all its moves.
+pub data Track { placements: List<Placement>, cost: i128 }
+
+// Returns the least time that a placement may last.
+pub fn Overlay.shortest_hold(self) -> Int {
+  if @is_still { @during.length() } else { min(max(@min_hold, 1), @during.length()) }
+}
+
+// Returns where the overlay is at this tick, or none if it isn't shown then.
+pub fn Track.rect_at(self, tick: Tick) -> Rect? {
+  placement = try @placements.get(@placements.partition_point(each => each.during.end <= tick))
+  if placement.during.has(tick) { placement.rect } else { none }
+}

@@ -1,0 +1,68 @@
+// Places one overlay, among the regions and the earlier overlays that share its time.
+
+import ./geometry { Rect, Tick }
+import ./moves { MovePrices }
+import ./overlay { Overlay, Placement, Track }
+import ./score { Rate }
+import ./search
+import ./tariff { Charge, Tariff }
+import ./timeline { Region }
+
+// A placement of an earlier overlay, with that overlay's index.
+pub data Obstacle { overlay: Size, placement: Placement }
+
+// An earlier overlay that a track runs into, and when.
+pub data Collision { overlay: Size, at: Tick }
+
+// Returns the cheapest track that avoids the obstacles. If none does, it returns one that overlaps
+// them for the least time.
+pub fn best_track(
+  overlay: Overlay,
+  regions: [Region],
+  obstacles: [Obstacle],
+  prices: MovePrices,
+) -> Track {
+  if overlay.during.length() == 0 { return Track { placements: [], cost: 0 } }
+
+  tariffs = overlay.positions.map(rect => tariff_at(rect, regions, obstacles))
+  route = search.best_route(overlay.during, overlay.shortest_hold(), tariffs, prices)
+  placements = route.holds.map(hold => Placement {
+    during: hold.during,
+    rect: overlay.positions[hold.position],
+    position: hold.position,
+  })
+
+  Track { placements, cost: route.score.cost }
+}
+
+fn tariff_at(rect: Rect, regions: [Region], obstacles: [Obstacle]) -> Tariff {
+  var charges = List<Charge>()
+  for region in regions {
+    cost = region.cost_per_tick(rect)
+    if cost > 0 {
+      charges.push(Charge { during: region.during, rate: Rate { cost } })
+    }
+  }
+
+  for obstacle in obstacles {
+    if obstacle.placement.rect.overlaps(rect) {
+      charges.push(Charge { during: obstacle.placement.during, rate: Rate { collisions: 1 } })
+    }
+  }
+
+  Tariff.new(charges)
+}
+
+// Returns a collision between the track and an obstacle, if there is one.
+pub fn find_collision(track: Track, obstacles: [Obstacle]) -> Collision? {
+  for obstacle in obstacles {
+    for placement in track.placements {
+      both = placement.during.intersection(obstacle.placement.during) else continue
+      if placement.rect.overlaps(obstacle.placement.rect) {
+        return Collision { overlay: obstacle.overlay, at: both.start }
+      }
+    }
+  }
+
+  none
+}
