@@ -45,3 +45,11 @@ test "the first and last holds last the minimum time too" {
   expect starts(50, tariffs, []) == [(0, 0), (50, 1)]
   expect starts(51, tariffs, []) == [(0, 0)]
 }
+
+// The second position becomes worth a move at tick 50, when no rate changes.
+test "one minimum time can push back the hold before it" {
+  first = tariff_of([(65, 100, 99)])
+  second = tariff_of([(0, 95, 1), (95, 100, 99)])
+  third = tariff_of([(0, 85, 9)])
+  expect starts(20, [first, second, third], []) == [(0, 0), (60, 1), (80, 2)]
+}

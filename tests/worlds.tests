@@ -1,0 +1,74 @@
+// Random inputs on a tiny screen, where things often overlap and costs often tie.
+
+import overlays { MoveCosts, Overlay, Rect, Region, Span, Timeline }
+import random { Rng }
+
+pub data World { timeline: Timeline, shown: List<Overlay>, costs: MoveCosts }
+
+// Everything happens between tick 0 and `ticks`.
+pub fn random_world(edit rng: Rng, ticks: Int, max_positions: Int) -> World {
+  var timeline = Timeline {}, shown = List<Overlay>()
+  for _ in 0..rng.below(5) { timeline.scene_changes.push(rng.below(ticks + 1)) }
+  for index in 0..1 + rng.below(5) {
+    var positions = List<Rect>()
+    for _ in 0..max(1 + rng.below(max_positions), 1 + rng.below(max_positions)) {
+      positions.push(random_rect(edit rng, 3))
+    }
+
+    start = if rng.below(3) == 0 { rng.below(ticks + 1) } else { 0 }
+    end = if rng.below(3) == 0 { ticks - rng.below(ticks - start + 1) } else { ticks }
+    shown.push(Overlay {
+      name: "overlay {index}",
+      during: Span { start, end },
+      positions,
+      min_hold: rng.below(3 + ticks / (1 + rng.below(12))),
+      is_still: rng.below(8) == 0,
+      priority: rng.below(3) - 1,
+    })
+  }
+
+  // Most regions are right where some overlay may go, so that it has a reason to move.
+  places = shown.flat_map(overlay => copy overlay.positions)
+  for _ in 0..rng.below(8 * places.size) {
+    start = rng.below(ticks + 1)
+    length = rng.below(2 + ticks / (2 + rng.below(8)))
+    timeline.regions.push(Region {
+      rect: if rng.below(4) == 0 {
+        random_rect(edit rng, 5)
+      } else {
+        places[rng.below(places.size)]
+      },
+      during: Span { start, end: min(start + length, ticks) },
+      weight: rng.below(if rng.below(2) == 0 { 4 } else { 40 }),
+    })
+  }
+
+  mid_scene = rng.below(if rng.below(3) == 0 { 30 } else { 4 })
+  World {
+    timeline,
+    shown,
+    costs: MoveCosts { mid_scene, at_scene_change: rng.below(mid_scene + 1) },
+  }
+}
+
+// One in twenty has no area.
+fn random_rect(edit rng: Rng, max_extent: Int) -> Rect {
+  Rect {
+    x: rng.below(4) - 2,
+    y: rng.below(4) - 2,
+    width: if rng.below(20) == 0 { 0 } else { 1 + rng.below(max_extent) },
+    height: 1 + rng.below(max_extent),
+  }
+}
+
+// Counts the pixels that are in both rectangles, one by one.
+pub fn shared_pixels(a: Rect, b: Rect) -> Int {
+  var count = 0
+  for x in a.x..a.x + a.width {
+    for y in a.y..a.y + a.height {
+      if b.x <= x < b.x + b.width and b.y <= y < b.y + b.height { count += 1 }
+    }
+  }
+
+  count
+}
