@@ -3,6 +3,7 @@
 
 pub module
 
+import ./planner/coverage
 import ./planner/geometry
 import ./planner/moves { MovePrices }
 import ./planner/overlay as model
@@ -23,9 +24,16 @@ pub type Ticks = model.Ticks
 pub type Overlay = model.Overlay
 pub type Placement = model.Placement
 pub type Track = model.Track
+pub type Cover = coverage.Cover
 
-// There's a track for each overlay, in the order that they were given.
-pub data Plan { tracks: List<Track> }
+pub data Plan {
+  // A track for each overlay, in the order that they were given.
+  tracks: List<Track>,
+  // The times when something important stays covered, in order. No two of them meet.
+  covered: List<Span>,
+  // Which overlay covers which region then, in order of start, and then of overlay and of region.
+  covers: List<Cover>,
+}
 
 // Every path that an overlay may take runs into one that was placed before it. The path that does
 // so for the least time meets `blocker` at the tick `at`. Both overlays are given by index and by
@@ -41,6 +49,12 @@ NoRoom is Shown {
 // Takes the overlays in priority order, and gives each the cheapest path that stays clear of those
 // before it.
 pub fn plan(timeline: Timeline, overlays: [Overlay], move_costs: MoveCosts) -> Plan fails NoRoom {
+  tracks = place_all(timeline, overlays, move_costs)
+  covers = find_covers(timeline.regions, overlays, tracks)
+  Plan { tracks, covered: coverage.covered_spans(covers), covers }
+}
+
+fn place_all(timeline: Timeline, overlays: [Overlay], move_costs: MoveCosts) -> List<Track> {
   prices = MovePrices.new(move_costs, timeline.scene_changes)
   var tracks = List.filled(overlays.size, Track { placements: [], cost: 0 })
   for index in priority_order(overlays) {
@@ -61,7 +75,7 @@ pub fn plan(timeline: Timeline, overlays: [Overlay], move_costs: MoveCosts) -> P
     tracks[index] = track
   }
 
-  Plan { tracks }
+  tracks
 }
 
 fn priority_order(overlays: [Overlay]) -> List<Size> {
@@ -79,4 +93,19 @@ fn obstacles_during(span: Span, tracks: [Track]) -> List<Obstacle> {
   }
 
   obstacles
+}
+
+fn find_covers(regions: [Region], overlays: [Overlay], tracks: [Track]) -> List<Cover> {
+  var covers = List<Cover>()
+  for overlay, track in tracks {
+    for index, region in regions {
+      if not region.during.overlaps(overlays[overlay].during) { continue }
+      for during in coverage.hidden_spans(track, region) {
+        covers.push(Cover { overlay, region: index, during })
+      }
+    }
+  }
+
+  covers.sort_by(cover => (cover.during.start, cover.overlay, cover.region))
+  covers
 }

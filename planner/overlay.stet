@@ -34,3 +34,9 @@ pub fn Track.rect_at(self, tick: Tick) -> Rect? {
   placement = try @placements.get(@placements.partition_point(each => each.during.end <= tick))
   if placement.during.has(tick) { placement.rect } else { none }
 }
+
+// Returns the placements that end after the span starts, and start before it ends.
+pub fn Track.placements_during(self, span: Span) -> [Placement] {
+  later = @placements[@placements.partition_point(each => each.during.end <= span.start)..]
+  later[..later.partition_point(each => each.during.start < span.end)]
+}
