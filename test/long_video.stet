@@ -1,0 +1,83 @@
+// Plans a long, busy video, and says how long that took. It's three hours unless an argument gives
+// the minutes. Three faces are tracked in every frame, and a tick is a microsecond.
+
+import overlays { MoveCosts, Overlay, Rect, Region, Span, Timeline }
+import random
+
+const second = 1_000_000
+
+fn frame_start(frame: Int) -> Int { frame * second * 1001 / 30_000 }
+
+fn busy_timeline(length: Int) -> Timeline {
+  var rng = random.new(1), timeline = Timeline {}, frame = 0
+  while frame_start(frame) < length {
+    timeline.scene_changes.push(frame_start(frame))
+    scene_end = frame + 30 + rng.below(300)
+    for _ in 0..3 {
+      var x = rng.below(1600), y = rng.below(800)
+      for at in frame..scene_end {
+        (x, y) = (x + rng.below(9) - 4, y + rng.below(9) - 4)
+        timeline.regions.push(Region {
+          rect: Rect { x, y, width: 300, height: 300 },
+          during: Span { start: frame_start(at), end: frame_start(at + 1) },
+        })
+      }
+    }
+
+    frame = scene_end
+  }
+
+  timeline
+}
+
+// A logo and an inset that are always shown, and a new caption every two seconds.
+fn busy_overlays(length: Int) -> List<Overlay> {
+  during = Span { start: 0, end: length }
+  corners = [(20, 20), (1780, 20), (20, 960), (1780, 960)].map(((x, y)) => Rect {
+    x,
+    y,
+    width: 120,
+    height: 100,
+  })
+
+  grid =
+    List.filled_by(25, at => Rect { x: at % 5 * 360, y: at / 5 * 200, width: 480, height: 270 })
+  var shown: List<Overlay> = [
+    Overlay { name: "logo", during, positions: corners, min_hold: 30 * second },
+    Overlay { name: "inset", during, positions: grid, min_hold: 5 * second },
+  ]
+
+  rows = [940, 40, 500].map(y => Rect { x: 360, y, width: 1200, height: 100 })
+  for start in 0..length by 2 * second {
+    shown.push(Overlay {
+      name: "caption",
+      during: Span { start, end: start + 2 * second },
+      positions: rows,
+      min_hold: second,
+      priority: -1,
+    })
+  }
+
+  shown
+}
+
+fn main() {
+  minutes = if Env.args() is [arg] {
+    arg.to_int() else panic("give a number of minutes")
+  } else {
+    180
+  }
+
+  timeline = busy_timeline(minutes * 60 * second)
+  shown = busy_overlays(minutes * 60 * second)
+
+  began = Clock.monotonic()
+  costs = MoveCosts { mid_scene: 100 * second, at_scene_change: 10 * second }
+  plan = overlays.plan(timeline, shown, costs)
+  took = Clock.monotonic() - began
+
+  placements = plan.tracks.sum(track => track.placements.size)
+  Console.print("{timeline.regions.size} regions and {shown.size} overlays took {took}")
+  Console.print("{placements} placements, which cost {plan.tracks.sum(track => track.cost)}")
+  Console.print("{plan.covers.size} covers, in {plan.covered.size} spans")
+}
