@@ -8,6 +8,7 @@ import ./planner/geometry
 import ./planner/moves { MovePrices }
 import ./planner/overlay as model
 import ./planner/placing { Obstacle }
+import ./planner/span_index { SpanIndex }
 import ./planner/timeline as picture
 
 pub type Tick = geometry.Tick
@@ -49,18 +50,25 @@ NoRoom is Shown {
 // Takes the overlays in priority order, and gives each the cheapest path that stays clear of those
 // before it.
 pub fn plan(timeline: Timeline, overlays: [Overlay], move_costs: MoveCosts) -> Plan fails NoRoom {
-  tracks = place_all(timeline, overlays, move_costs)
-  covers = find_covers(timeline.regions, overlays, tracks)
+  region_times = SpanIndex.new(timeline.regions.map(region => region.during))
+  tracks = place_all(timeline, region_times, overlays, move_costs)
+  covers = find_covers(timeline.regions, region_times, overlays, tracks)
   Plan { tracks, covered: coverage.covered_spans(covers), covers }
 }
 
-fn place_all(timeline: Timeline, overlays: [Overlay], move_costs: MoveCosts) -> List<Track> {
+fn place_all(
+  timeline: Timeline,
+  region_times: SpanIndex,
+  overlays: [Overlay],
+  move_costs: MoveCosts,
+) -> List<Track> {
   prices = MovePrices.new(move_costs, timeline.scene_changes)
+  overlay_times = SpanIndex.new(overlays.map(overlay => overlay.during))
   var tracks = List.filled(overlays.size, Track { placements: [], cost: 0 })
   for index in priority_order(overlays) {
     overlay = overlays[index]
-    regions = timeline.regions.filter(region => region.during.overlaps(overlay.during))
-    obstacles = obstacles_during(overlay.during, tracks)
+    regions = region_times.overlapping(overlay.during).map(at => timeline.regions[at])
+    obstacles = obstacles_during(overlay.during, overlay_times, tracks)
     track = placing.best_track(overlay, regions, obstacles, prices)
     if placing.find_collision(track, obstacles) is some(collision) {
       fail NoRoom {
@@ -84,24 +92,29 @@ fn priority_order(overlays: [Overlay]) -> List<Size> {
   order
 }
 
-fn obstacles_during(span: Span, tracks: [Track]) -> List<Obstacle> {
+// An overlay that isn't placed yet has an empty track.
+fn obstacles_during(span: Span, overlay_times: SpanIndex, tracks: [Track]) -> List<Obstacle> {
   var obstacles = List<Obstacle>()
-  for overlay, track in tracks {
-    for placement in track.placements {
-      if placement.during.overlaps(span) { obstacles.push(Obstacle { overlay, placement }) }
+  for overlay in overlay_times.overlapping(span) {
+    for placement in tracks[overlay].placements_during(span) {
+      obstacles.push(Obstacle { overlay, placement })
     }
   }
 
   obstacles
 }
 
-fn find_covers(regions: [Region], overlays: [Overlay], tracks: [Track]) -> List<Cover> {
+fn find_covers(
+  regions: [Region],
+  region_times: SpanIndex,
+  overlays: [Overlay],
+  tracks: [Track],
+) -> List<Cover> {
   var covers = List<Cover>()
   for overlay, track in tracks {
-    for index, region in regions {
-      if not region.during.overlaps(overlays[overlay].during) { continue }
-      for during in coverage.hidden_spans(track, region) {
-        covers.push(Cover { overlay, region: index, during })
+    for region in region_times.overlapping(overlays[overlay].during) {
+      for during in coverage.hidden_spans(track, regions[region]) {
+        covers.push(Cover { overlay, region, during })
       }
     }
   }

@@ -56,7 +56,7 @@ fn tariff_at(rect: Rect, regions: [Region], obstacles: [Obstacle]) -> Tariff {
 // Returns a collision between the track and an obstacle, if there is one.
 pub fn find_collision(track: Track, obstacles: [Obstacle]) -> Collision? {
   for obstacle in obstacles {
-    for placement in track.placements {
+    for placement in track.placements_during(obstacle.placement.during) {
       both = placement.during.intersection(obstacle.placement.during) else continue
       if placement.rect.overlaps(obstacle.placement.rect) {
         return Collision { overlay: obstacle.overlay, at: both.start }
