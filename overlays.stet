@@ -8,6 +8,7 @@ import ./planner/geometry
 import ./planner/moves { MovePrices }
 import ./planner/overlay as model
 import ./planner/placing { Obstacle }
+import ./planner/rules
 import ./planner/span_index { SpanIndex }
 import ./planner/timeline as picture
 
@@ -50,6 +51,13 @@ NoRoom is Shown {
 // Takes the overlays in priority order, and gives each the cheapest path that stays clear of those
 // before it.
 pub fn plan(timeline: Timeline, overlays: [Overlay], move_costs: MoveCosts) -> Plan fails NoRoom {
+  // Each overlay is shown for all of its time, in permitted positions that it holds for long
+  // enough. A still one never moves.
+  claim if succeeds { result.tracks.size == overlays.size }
+  claim if succeeds {
+    every i in 0..overlays.size { rules.keeps_own_rules(overlays[i], result.tracks[i]) }
+  }
+
   region_times = SpanIndex.new(timeline.regions.map(region => region.during))
   tracks = place_all(timeline, region_times, overlays, move_costs)
   covers = find_covers(timeline.regions, region_times, overlays, tracks)
@@ -62,10 +70,19 @@ fn place_all(
   overlays: [Overlay],
   move_costs: MoveCosts,
 ) -> List<Track> {
+  claim if succeeds { result.size == overlays.size }
+  claim if succeeds {
+    every i in 0..overlays.size { rules.keeps_own_rules(overlays[i], result[i]) }
+  }
+
   prices = MovePrices.new(move_costs, timeline.scene_changes)
   overlay_times = SpanIndex.new(overlays.map(overlay => overlay.during))
   var tracks = List.filled(overlays.size, Track { placements: [], cost: 0 })
-  for index in priority_order(overlays) {
+  order = priority_order(overlays)
+  for turn, index in order {
+    invariant tracks.size == overlays.size
+    invariant every i in order[..turn] { rules.keeps_own_rules(overlays[i], tracks[i]) }
+
     overlay = overlays[index]
     regions = region_times.overlapping(overlay.during).map(at => timeline.regions[at])
     obstacles = obstacles_during(overlay.during, overlay_times, tracks)
@@ -87,6 +104,9 @@ fn place_all(
 }
 
 fn priority_order(overlays: [Overlay]) -> List<Size> {
+  claim every i in 0..overlays.size { result.has(i) }
+  claim every i in result { i < overlays.size }
+
   var order = List.filled_by(overlays.size, index => Size(index))
   order.sort_with((a, b) => overlays[a].priority > overlays[b].priority)
   order

@@ -3,6 +3,7 @@
 import ./geometry { Rect, Tick }
 import ./moves { MovePrices }
 import ./overlay { Overlay, Placement, Track }
+import ./rules
 import ./score { Rate }
 import ./search
 import ./tariff { Charge, Tariff }
@@ -22,6 +23,8 @@ pub fn best_track(
   obstacles: [Obstacle],
   prices: MovePrices,
 ) -> Track {
+  claim rules.keeps_own_rules(overlay, result)
+
   if overlay.during.length() == 0 { return Track { placements: [], cost: 0 } }
 
   tariffs = overlay.positions.map(rect => tariff_at(rect, regions, obstacles))

@@ -19,6 +19,19 @@ pub data Hold { position: Size, during: Span }
 
 pub data Route { holds: List<Hold>, score: Score }
 
+// The holds fill the span from end to end, and none is too short.
+pub spec fn fills(holds: [Hold], during: Span, min_hold: Int) -> Bool {
+  holds.size > 0
+    and holds[0].during.start == during.start
+    and holds[holds.size - 1].during.end == during.end
+    and (every i in 1..holds.size { holds[i - 1].during.end == holds[i].during.start })
+    and every hold in holds { is_allowed(hold, during, min_hold) }
+}
+
+spec fn is_allowed(hold: Hold, during: Span, min_hold: Int) -> Bool {
+  during.start <= hold.during.start <= hold.during.end - min_hold and hold.during.end <= during.end
+}
+
 // When a path's last hold began: at a set tick, or `min_hold` before whichever tick the path ends
 // on.
 type Start = at(Int) | latest
@@ -28,6 +41,12 @@ data Best { score: Line, position: Size, start: Start }
 
 // A stage lasts until the next one. `move_cost` is the cost of ending one of its paths with a move.
 data Stage { from: Int, best: Best, move_cost: Int }
+
+// A hold with this start is long enough to end at `now`, and doesn't begin before `first`.
+spec fn can_end(start: Start, now: Int, first: Int, min_hold: Int) -> Bool {
+  first <= now - min_hold
+    and if start is :at(tick) { first <= tick <= now - min_hold } else { true }
+}
 
 // The time that the search can cover in one step, which each thing that it looks at may cut short.
 data Step { now: Int, until: Int }
@@ -69,6 +88,13 @@ fn Candidate.advance(
   arrival: Line?,
   edit step: Step,
 ) -> Best {
+  proved require step.now < step.until
+  claim step.now == old step.now and step.now < step.until
+  claim @since == old @since
+    or @since == step.now - min_hold
+    or (old @improving is not none and @since == step.now - 1 - min_hold)
+  claim result.start is :latest or result.start == :at(@since)
+
   now = step.now
   if @improving.take() is some(offsets) {
     (@since, @offset) = (now - 1 - min_hold, offsets.at(now - 1))
@@ -98,6 +124,7 @@ fn Candidate.advance(
 // prefers the first position and then the latest start for the last hold, and so on backward.
 pub fn best_route(during: Span, min_hold: Int, tariffs: [Tariff], prices: MovePrices) -> Route {
   require 1 <= min_hold <= during.length(), tariffs.size > 0
+  claim fills(result.holds, during, min_hold)
 
   stages = find_stages(during, min_hold, tariffs, prices)
   score = stages[stages.size - 1].best.score.at(during.end)
@@ -106,14 +133,36 @@ pub fn best_route(during: Span, min_hold: Int, tariffs: [Tariff], prices: MovePr
 
 // Finds the best complete path for each tick that one can end on.
 fn find_stages(during: Span, min_hold: Int, tariffs: [Tariff], prices: MovePrices) -> List<Stage> {
+  proved require min_hold >= 1
+  claim every stage in result {
+    can_end(stage.best.start, stage.from, during.start, min_hold)
+  }
+
   var candidates = List.filled_by(tariffs.size, at => Candidate.new(at, tariffs[at], during.start))
   var stages = List<Stage>(), bests = List<Best>(), now = during.start + min_hold
   while now <= during.end {
+    invariant now >= during.start + min_hold
+    invariant every stage in stages {
+      can_end(stage.best.start, stage.from, during.start, min_hold)
+    }
+
+    invariant every each in candidates { during.start <= each.since <= now - min_hold }
+    invariant every each in candidates { each.improving is none or now > during.start + min_hold }
+    decreases during.end + 1 - now
+
     var step = Step { now, until: during.end + 1 }
     arrival = arrival_score(stages, min_hold, edit step)
 
     bests.clear()
-    for edit candidate in candidates {
+    for at, edit candidate in candidates {
+      invariant every i in at..candidates.size {
+        candidates[i].improving is none or now > during.start + min_hold
+      }
+
+      invariant step.now == now and step.until > now
+      invariant every each in candidates { during.start <= each.since <= now - min_hold }
+      invariant every each in bests { can_end(each.start, now, during.start, min_hold) }
+
       bests.push(candidate.advance(tariffs[candidate.position], min_hold, arrival, edit step))
     }
 
@@ -150,8 +199,26 @@ fn lowest(bests: [Best], edit step: Step) -> Best {
 }
 
 fn trace_back(stages: [Stage], during: Span, min_hold: Int) -> List<Hold> {
+  proved require 1 <= min_hold <= during.length()
+  proved require every stage in stages {
+    can_end(stage.best.start, stage.from, during.start, min_hold)
+  }
+
+  claim fills(result, during, min_hold)
+
   var holds = List<Hold>(), end = during.end
   while end > during.start {
+    invariant during.start <= end <= during.end
+    invariant if holds.size == 0 {
+      end == during.end
+    } else {
+      holds[0].during.end == during.end and holds[holds.size - 1].during.start == end
+    }
+
+    invariant every i in 1..holds.size { holds[i].during.end == holds[i - 1].during.start }
+    invariant every hold in holds { is_allowed(hold, during, min_hold) }
+    decreases end - during.start
+
     best = stages[stages.partition_point(stage => stage.from <= end) - 1].best
     start: Tick = match best.start {
       :at(tick) => tick

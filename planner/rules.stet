@@ -1,0 +1,32 @@
+// The rules that every plan keeps, as the claims on `plan` state them.
+
+import ./overlay { Overlay, Track }
+
+// The placements follow each other with no gaps, from the overlay's start to its end.
+pub spec fn is_shown_throughout(overlay: Overlay, track: Track) -> Bool {
+  all = track.placements
+  if all.size == 0 { return overlay.during.start == overlay.during.end }
+  all[0].during.start == overlay.during.start
+    and all[all.size - 1].during.end == overlay.during.end
+    and every i in 1..all.size { all[i - 1].during.end == all[i].during.start }
+}
+
+pub spec fn uses_permitted_positions(overlay: Overlay, track: Track) -> Bool {
+  every placement in track.placements {
+    overlay.positions.get(placement.position) == placement.rect
+  }
+}
+
+// Only an overlay that never moves can have a shorter placement, since it's shown for no longer.
+pub spec fn holds_long_enough(overlay: Overlay, track: Track) -> Bool {
+  track.placements.size <= 1 or every placement in track.placements {
+    placement.during.end - placement.during.start >= overlay.min_hold
+  }
+}
+
+pub spec fn keeps_own_rules(overlay: Overlay, track: Track) -> Bool {
+  is_shown_throughout(overlay, track)
+    and uses_permitted_positions(overlay, track)
+    and holds_long_enough(overlay, track)
+    and (not overlay.is_still or track.placements.size <= 1)
+}
