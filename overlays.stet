@@ -58,6 +58,15 @@ pub fn plan(timeline: Timeline, overlays: [Overlay], move_costs: MoveCosts) -> P
     every i in 0..overlays.size { rules.keeps_own_rules(overlays[i], result.tracks[i]) }
   }
 
+  // No two overlays ever overlap.
+  claim if succeeds {
+    every i in 0..overlays.size {
+      every j in 0..overlays.size {
+        i == j or rules.stay_apart(result.tracks[i], result.tracks[j])
+      }
+    }
+  }
+
   region_times = SpanIndex.new(timeline.regions.map(region => region.during))
   tracks = place_all(timeline, region_times, overlays, move_costs)
   covers = find_covers(timeline.regions, region_times, overlays, tracks)
@@ -75,6 +84,8 @@ fn place_all(
     every i in 0..overlays.size { rules.keeps_own_rules(overlays[i], result[i]) }
   }
 
+  claim if succeeds { all_stay_apart(result) }
+
   prices = MovePrices.new(move_costs, timeline.scene_changes)
   overlay_times = SpanIndex.new(overlays.map(overlay => overlay.during))
   var tracks = List.filled(overlays.size, Track { placements: [], cost: 0 })
@@ -82,6 +93,8 @@ fn place_all(
   for turn, index in order {
     invariant tracks.size == overlays.size
     invariant every i in order[..turn] { rules.keeps_own_rules(overlays[i], tracks[i]) }
+    invariant are_within(tracks, overlay_times.spans)
+    invariant all_stay_apart(tracks)
 
     overlay = overlays[index]
     regions = region_times.overlapping(overlay.during).map(at => timeline.regions[at])
@@ -114,14 +127,16 @@ fn priority_order(overlays: [Overlay]) -> List<Size> {
 
 // An overlay that isn't placed yet has an empty track.
 fn obstacles_during(span: Span, overlay_times: SpanIndex, tracks: [Track]) -> List<Obstacle> {
-  var obstacles = List<Obstacle>()
-  for overlay in overlay_times.overlapping(span) {
-    for placement in tracks[overlay].placements_during(span) {
-      obstacles.push(Obstacle { overlay, placement })
+  proved require are_within(tracks, overlay_times.spans)
+  claim every i in 0..tracks.size {
+    every placement in tracks[i].placements {
+      if placement.during.overlaps(span) { result.has(Obstacle { overlay: i, placement }) }
     }
   }
 
-  obstacles
+  overlay_times.overlapping(span).flat_map(overlay => {
+    tracks[overlay].placements_during(span).map(placement => Obstacle { overlay, placement })
+  })
 }
 
 fn find_covers(
@@ -141,4 +156,18 @@ fn find_covers(
 
   covers.sort_by(cover => (cover.during.start, cover.overlay, cover.region))
   covers
+}
+
+spec fn all_stay_apart(tracks: [Track]) -> Bool {
+  every i in 0..tracks.size {
+    every j in 0..tracks.size { i == j or rules.stay_apart(tracks[i], tracks[j]) }
+  }
+}
+
+spec fn are_within(tracks: [Track], spans: [Span]) -> Bool {
+  tracks.size == spans.size and every i in 0..tracks.size {
+    every placement in tracks[i].placements {
+      spans[i].start <= placement.during.start and placement.during.end <= spans[i].end
+    }
+  }
 }

@@ -23,6 +23,7 @@ pub data Placement { during: Span, rect: Rect, position: Size }
 // One overlay's path. Each placement starts as the one before it ends. `cost` is for all that it
 // covers and all its moves.
 pub data Track { placements: List<Placement>, cost: i128 }
+  where every i in 1..placements.size { placements[i - 1].during.end == placements[i].during.start }
 
 // Returns the least time that a placement may last.
 pub fn Overlay.shortest_hold(self) -> Int {
@@ -31,12 +32,32 @@ pub fn Overlay.shortest_hold(self) -> Int {
 
 // Returns where the overlay is at this tick, or none if it isn't shown then.
 pub fn Track.rect_at(self, tick: Tick) -> Rect? {
+  claim every placement in @placements {
+    if placement.during.has(tick) { result == placement.rect }
+  }
+
+  claim result is none or @placements.any(each => each.during.has(tick))
+
+  proof placements_are_in_order(self)
   placement = try @placements.get(@placements.partition_point(each => each.during.end <= tick))
   if placement.during.has(tick) { placement.rect } else { none }
 }
 
 // Returns the placements that end after the span starts, and start before it ends.
 pub fn Track.placements_during(self, span: Span) -> [Placement] {
+  claim every placement in result { @placements.has(placement) }
+  claim every placement in @placements {
+    if placement.during.overlaps(span) { result.has(placement) }
+  }
+
+  proof placements_are_in_order(self)
   later = @placements[@placements.partition_point(each => each.during.end <= span.start)..]
   later[..later.partition_point(each => each.during.start < span.end)]
+}
+
+proof fn placements_are_in_order(track: Track) {
+  spec all = track.placements
+  claim every j in 0..all.size {
+    every i in 0..j { all[i].during.end <= all[j].during.start }
+  }
 }

@@ -58,6 +58,10 @@ fn tariff_at(rect: Rect, regions: [Region], obstacles: [Obstacle]) -> Tariff {
 
 // Returns a collision between the track and an obstacle, if there is one.
 pub fn find_collision(track: Track, obstacles: [Obstacle]) -> Collision? {
+  claim (result is none) == every obstacle in obstacles {
+    every placement in track.placements { not rules.collide(placement, obstacle.placement) }
+  }
+
   for obstacle in obstacles {
     for placement in track.placements_during(obstacle.placement.during) {
       both = placement.during.intersection(obstacle.placement.during) else continue

@@ -1,6 +1,6 @@
 // The rules that every plan keeps, as the claims on `plan` state them.
 
-import ./overlay { Overlay, Track }
+import ./overlay { Overlay, Placement, Track }
 
 // The placements follow each other with no gaps, from the overlay's start to its end.
 pub spec fn is_shown_throughout(overlay: Overlay, track: Track) -> Bool {
@@ -28,5 +28,19 @@ pub spec fn keeps_own_rules(overlay: Overlay, track: Track) -> Bool {
   is_shown_throughout(overlay, track)
     and uses_permitted_positions(overlay, track)
     and holds_long_enough(overlay, track)
+    and (every placement in track.placements {
+      overlay.during.start <= placement.during.start and placement.during.end <= overlay.during.end
+    })
     and (not overlay.is_still or track.placements.size <= 1)
+}
+
+// There's a tick at which both are shown and share a pixel.
+pub spec fn collide(a: Placement, b: Placement) -> Bool {
+  a.during.overlaps(b.during) and a.rect.overlaps(b.rect)
+}
+
+pub spec fn stay_apart(first: Track, second: Track) -> Bool {
+  every a in first.placements {
+    every b in second.placements { not collide(a, b) }
+  }
 }

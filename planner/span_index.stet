@@ -8,13 +8,33 @@ const group_size = 128
 data Group { start: Tick, end: Tick, members: List<Size> }
 
 pub type SpanIndex { pub readonly spans: List<Span>, groups: List<Group> }
+  claim every group in @groups { is_sound(group, @spans) }
+  claim every index in 0..@spans.size { is_grouped(index, @groups) }
+
+spec fn is_sound(group: Group, spans: [Span]) -> Bool {
+  every index in group.members {
+    index < spans.size and group.start <= spans[index].start and spans[index].end <= group.end
+  }
+}
+
+spec fn is_grouped(index: Int, groups: [Group]) -> Bool {
+  any group in groups {
+    any member in group.members { member == index }
+  }
+}
 
 pub fn SpanIndex.new(take spans: List<Span>) -> SpanIndex {
+  claim result.spans == old spans
+
   var order = List.filled_by(spans.size, index => Size(index)), groups = List<Group>()
   order.sort_by_int(index => spans[index].start)
-  for index in order {
+  for at, index in order {
+    invariant every group in groups { is_sound(group, spans) }
+    invariant every done in order[..at] { is_grouped(done, groups) }
+
     span = spans[index]
     if edit groups.last() is some(group) and group.members.size < group_size {
+      group.start = min(group.start, span.start)
       group.end = max(group.end, span.end)
       group.members.push(index)
     } else {
@@ -27,12 +47,22 @@ pub fn SpanIndex.new(take spans: List<Span>) -> SpanIndex {
 
 // Returns the index of each span that overlaps this one.
 pub fn SpanIndex.overlapping(self, span: Span) -> List<Size> {
+  claim every index in result { index < @spans.size and @spans[index].overlaps(span) }
+  claim every index in 0..@spans.size {
+    if @spans[index].overlaps(span) { result.has(index) }
+  }
+
   var found = List<Size>()
-  for group in @groups {
-    if group.end <= span.start or group.start >= span.end { continue }
-    for index in group.members {
-      if @spans[index].overlaps(span) { found.push(index) }
+  for at, group in @groups {
+    invariant every index in found { index < @spans.size and @spans[index].overlaps(span) }
+    invariant every done in @groups[..at] {
+      every index in done.members {
+        if @spans[index].overlaps(span) { found.has(index) }
+      }
     }
+
+    if group.end <= span.start or group.start >= span.end { continue }
+    found.append(group.members.filter(index => @spans[index].overlaps(span)))
   }
 
   found
