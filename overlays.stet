@@ -67,9 +67,17 @@ pub fn plan(timeline: Timeline, overlays: [Overlay], move_costs: MoveCosts) -> P
     }
   }
 
+  // `covered` has just the ticks at which an overlay is over something important.
+  claim if succeeds {
+    every tick: Tick {
+      rules.includes(result.covered, tick)
+        == rules.hides_anything(result.tracks, timeline.regions, tick)
+    }
+  }
+
   region_times = SpanIndex.new(timeline.regions.map(region => region.during))
   tracks = place_all(timeline, region_times, overlays, move_costs)
-  covers = find_covers(timeline.regions, region_times, overlays, tracks)
+  covers = coverage.find_covers(tracks, timeline.regions, region_times)
   Plan { tracks, covered: coverage.covered_spans(covers), covers }
 }
 
@@ -137,25 +145,6 @@ fn obstacles_during(span: Span, overlay_times: SpanIndex, tracks: [Track]) -> Li
   overlay_times.overlapping(span).flat_map(overlay => {
     tracks[overlay].placements_during(span).map(placement => Obstacle { overlay, placement })
   })
-}
-
-fn find_covers(
-  regions: [Region],
-  region_times: SpanIndex,
-  overlays: [Overlay],
-  tracks: [Track],
-) -> List<Cover> {
-  var covers = List<Cover>()
-  for overlay, track in tracks {
-    for region in region_times.overlapping(overlays[overlay].during) {
-      for during in coverage.hidden_spans(track, regions[region]) {
-        covers.push(Cover { overlay, region, during })
-      }
-    }
-  }
-
-  covers.sort_by(cover => (cover.during.start, cover.overlay, cover.region))
-  covers
 }
 
 spec fn all_stay_apart(tracks: [Track]) -> Bool {

@@ -1,16 +1,75 @@
 // Finds when something important stays covered.
 
-import ./geometry { Span }
+import ./geometry { Span, Tick }
 import ./overlay { Track }
+import ./rules { hides, hides_anything, includes, placement_hides }
+import ./span_index { SpanIndex }
 import ./timeline { Region }
 
 // An unbroken time for which an overlay hides some of a region. Both are given by index.
 pub data Cover { overlay: Size, region: Size, during: Span }
 
+pub spec fn is_reported(covers: [Cover], tick: Int) -> Bool {
+  any cover in covers { cover.during.has(tick) }
+}
+
+// Returns all that the tracks cover, in order of start, and then of overlay and of region.
+pub fn find_covers(tracks: [Track], regions: [Region], region_times: SpanIndex) -> List<Cover> {
+  proved require region_times.spans == regions.map(region => region.during)
+  claim every tick: Tick {
+    is_reported(result, tick) == hides_anything(tracks, regions, tick)
+  }
+
+  var covers = List<Cover>()
+  for overlay, track in tracks {
+    invariant every tick: Tick {
+      is_reported(covers, tick) == hides_anything(tracks[..overlay], regions, tick)
+    }
+
+    covers.append(covers_by(overlay, track, regions, region_times))
+  }
+
+  covers.sort_by(cover => (cover.during.start, cover.overlay, cover.region))
+  covers
+}
+
+fn covers_by(
+  overlay: Size,
+  track: Track,
+  regions: [Region],
+  region_times: SpanIndex,
+) -> List<Cover> {
+  proved require region_times.spans == regions.map(region => region.during)
+  claim every tick: Tick {
+    is_reported(result, tick) == any region in regions { hides(track, region, tick) }
+  }
+
+  shown = track.during() else return []
+  nearby = region_times.overlapping(shown)
+  var covers = List<Cover>()
+  for at, region in nearby {
+    invariant every tick: Tick {
+      is_reported(covers, tick) == any done in nearby[..at] { hides(track, regions[done], tick) }
+    }
+
+    covers.append(hidden_spans(track, regions[region])
+      .map(during => Cover { overlay, region, during }))
+  }
+
+  covers
+}
+
 // Returns the times when a track hides some of a region that has any weight.
-pub fn hidden_spans(track: Track, region: Region) -> List<Span> {
+fn hidden_spans(track: Track, region: Region) -> List<Span> {
+  claim every tick: Tick { includes(result, tick) == hides(track, region, tick) }
+
+  placements = track.placements_during(region.during)
   var spans = List<Span>()
-  for placement in track.placements_during(region.during) {
+  for at, placement in placements {
+    invariant every tick: Tick {
+      includes(spans, tick) == any done in placements[..at] { placement_hides(done, region, tick) }
+    }
+
     both = placement.during.intersection(region.during) else continue
     if region.cost_per_tick(placement.rect) > 0 { add_span(edit spans, both) }
   }
@@ -20,15 +79,26 @@ pub fn hidden_spans(track: Track, region: Region) -> List<Span> {
 
 // Returns the times when anything is covered, in order and with a gap between each and the next.
 pub fn covered_spans(covers: [Cover]) -> List<Span> {
+  claim every tick: Tick { includes(result, tick) == is_reported(covers, tick) }
+
   var pieces = covers.map(cover => cover.during), spans = List<Span>()
   pieces.sort_by_int(piece => piece.start)
-  for piece in pieces { add_span(edit spans, piece) }
+  for at, piece in pieces {
+    invariant every tick: Tick { includes(spans, tick) == includes(pieces[..at], tick) }
+
+    add_span(edit spans, piece)
+  }
+
   spans
 }
 
-// Adds a span that starts no sooner than the last one does, and joins the two if they meet.
+// Adds a span, joining it to the last one if it starts during that one or just as it ends.
 fn add_span(edit spans: List<Span>, span: Span) {
-  if spans.last() is some(last) and span.start <= last.end {
+  claim every tick: Tick {
+    includes(spans, tick) == (includes(old spans, tick) or span.has(tick))
+  }
+
+  if spans.last() is some(last) and last.start <= span.start <= last.end {
     spans[spans.size - 1] = Span { start: last.start, end: max(last.end, span.end) }
   } else {
     spans.push(span)

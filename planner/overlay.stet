@@ -30,6 +30,19 @@ pub fn Overlay.shortest_hold(self) -> Int {
   if @is_still { @during.length() } else { min(max(@min_hold, 1), @during.length()) }
 }
 
+// Returns the time from the first placement's start to the last one's end, if there are any.
+pub fn Track.during(self) -> Span? {
+  claim every placement in @placements {
+    result is some(whole)
+      and whole.start <= placement.during.start
+      and placement.during.end <= whole.end
+  }
+
+  proof placements_are_in_order(self)
+  (first, last) = (try @placements.first(), try @placements.last())
+  Span { start: first.during.start, end: last.during.end }
+}
+
 // Returns where the overlay is at this tick, or none if it isn't shown then.
 pub fn Track.rect_at(self, tick: Tick) -> Rect? {
   claim every placement in @placements {

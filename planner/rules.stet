@@ -1,6 +1,8 @@
 // The rules that every plan keeps, as the claims on `plan` state them.
 
+import ./geometry { Span }
 import ./overlay { Overlay, Placement, Track }
+import ./timeline { Region }
 
 // The placements follow each other with no gaps, from the overlay's start to its end.
 pub spec fn is_shown_throughout(overlay: Overlay, track: Track) -> Bool {
@@ -43,4 +45,26 @@ pub spec fn stay_apart(first: Track, second: Track) -> Bool {
   every a in first.placements {
     every b in second.placements { not collide(a, b) }
   }
+}
+
+// At this tick, the track is over at least one pixel of a region that has some weight.
+pub spec fn hides(track: Track, region: Region, tick: Int) -> Bool {
+  any placement in track.placements { placement_hides(placement, region, tick) }
+}
+
+pub spec fn placement_hides(placement: Placement, region: Region, tick: Int) -> Bool {
+  region.weight > 0
+    and region.during.has(tick)
+    and placement.during.has(tick)
+    and region.rect.overlaps(placement.rect)
+}
+
+pub spec fn hides_anything(tracks: [Track], regions: [Region], tick: Int) -> Bool {
+  any track in tracks {
+    any region in regions { hides(track, region, tick) }
+  }
+}
+
+pub spec fn includes(spans: [Span], tick: Int) -> Bool {
+  any span in spans { span.has(tick) }
 }
