@@ -47,6 +47,12 @@ pub spec fn stay_apart(first: Track, second: Track) -> Bool {
   }
 }
 
+pub spec fn all_stay_apart(tracks: [Track]) -> Bool {
+  every i in 0..tracks.size {
+    every j in 0..tracks.size { i == j or stay_apart(tracks[i], tracks[j]) }
+  }
+}
+
 // At this tick, the track is over at least one pixel of a region that has some weight.
 pub spec fn hides(track: Track, region: Region, tick: Int) -> Bool {
   any placement in track.placements { placement_hides(placement, region, tick) }

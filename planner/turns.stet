@@ -1,0 +1,95 @@
+// Gives each overlay its turn to be placed, in priority order.
+
+import ./geometry { Span, Tick }
+import ./moves { MoveCosts, MovePrices }
+import ./overlay { Overlay, Track }
+import ./placing { Obstacle }
+import ./rules
+import ./span_index { SpanIndex }
+import ./timeline { Timeline }
+
+// Every path that an overlay may take runs into one that was placed before it. The path that does
+// so for the least time meets `blocker` at the tick `at`. Both overlays are given by index and by
+// name.
+pub data NoRoom { overlay: Size, name: Text, blocker: Size, blocker_name: Text, at: Tick }
+
+NoRoom is Shown {
+  fn text(self) -> Text {
+    "there's no room for \"{@name}\": \"{@blocker_name}\" is in its way at tick {@at}"
+  }
+}
+
+// Returns a track for each overlay. `region_times` is an index of the timeline's regions.
+pub fn place_all(
+  timeline: Timeline,
+  region_times: SpanIndex,
+  overlays: [Overlay],
+  move_costs: MoveCosts,
+) -> List<Track> {
+  claim if succeeds { result.size == overlays.size }
+  claim if succeeds {
+    every i in 0..overlays.size { rules.keeps_own_rules(overlays[i], result[i]) }
+  }
+
+  claim if succeeds { rules.all_stay_apart(result) }
+
+  prices = MovePrices.new(move_costs, timeline.scene_changes)
+  overlay_times = SpanIndex.new(overlays.map(overlay => overlay.during))
+  var tracks = List.filled(overlays.size, Track { placements: [], cost: 0 })
+  order = priority_order(overlays)
+  for turn, index in order {
+    invariant tracks.size == overlays.size
+    invariant every i in order[..turn] { rules.keeps_own_rules(overlays[i], tracks[i]) }
+    invariant are_within(tracks, overlay_times.spans)
+    invariant rules.all_stay_apart(tracks)
+
+    overlay = overlays[index]
+    regions = region_times.overlapping(overlay.during).map(at => timeline.regions[at])
+    obstacles = obstacles_during(overlay.during, overlay_times, tracks)
+    track = placing.best_track(overlay, regions, obstacles, prices)
+    if placing.find_collision(track, obstacles) is some(collision) {
+      fail NoRoom {
+        overlay: index,
+        name: overlay.name,
+        blocker: collision.overlay,
+        blocker_name: overlays[collision.overlay].name,
+        at: collision.at,
+      }
+    }
+
+    tracks[index] = track
+  }
+
+  tracks
+}
+
+fn priority_order(overlays: [Overlay]) -> List<Size> {
+  claim every i in 0..overlays.size { result.has(i) }
+  claim every i in result { i < overlays.size }
+
+  var order = List.filled_by(overlays.size, index => Size(index))
+  order.sort_with((a, b) => overlays[a].priority > overlays[b].priority)
+  order
+}
+
+// An overlay that isn't placed yet has an empty track.
+fn obstacles_during(span: Span, overlay_times: SpanIndex, tracks: [Track]) -> List<Obstacle> {
+  proved require are_within(tracks, overlay_times.spans)
+  claim every i in 0..tracks.size {
+    every placement in tracks[i].placements {
+      if placement.during.overlaps(span) { result.has(Obstacle { overlay: i, placement }) }
+    }
+  }
+
+  overlay_times.overlapping(span).flat_map(overlay => {
+    tracks[overlay].placements_during(span).map(placement => Obstacle { overlay, placement })
+  })
+}
+
+spec fn are_within(tracks: [Track], spans: [Span]) -> Bool {
+  tracks.size == spans.size and every i in 0..tracks.size {
+    every placement in tracks[i].placements {
+      spans[i].start <= placement.during.start and placement.during.end <= spans[i].end
+    }
+  }
+}
