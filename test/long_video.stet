@@ -1,7 +1,8 @@
-// Plans a long, busy video, and says how long that took. It's three hours unless an argument gives
-// the minutes. Three faces are tracked in every frame, and a tick is a microsecond.
+// Plans a long, busy video, checks that its costs add up, and says how long it took. It's three
+// hours unless an argument gives the minutes. Three faces are tracked in every frame, and a tick is
+// a microsecond.
 
-import overlays { MoveCosts, Overlay, Rect, Region, Span, Timeline }
+import overlays { MoveCosts, Overlay, Plan, Rect, Region, Span, Timeline }
 import random
 
 const second = 1_000_000
@@ -61,6 +62,30 @@ fn busy_overlays(length: Int) -> List<Overlay> {
   shown
 }
 
+// Works out the cost again, from the plan's moves and what it reports as covered.
+fn itemized_cost(plan: Plan, timeline: Timeline, costs: MoveCosts) -> Int {
+  scene_changes = Set.of(timeline.scene_changes)
+  var total = 0
+  for track in plan.tracks {
+    for placement in track.placements[1..] {
+      total += if scene_changes.has(placement.during.start) {
+        costs.at_scene_change
+      } else {
+        costs.mid_scene
+      }
+    }
+  }
+
+  for cover in plan.covers {
+    for placement in plan.tracks[cover.overlay].placements_during(cover.during) {
+      both = placement.during.intersection(cover.during) else panic("they share some time")
+      total += timeline.regions[cover.region].cost_per_tick(placement.rect) * both.length()
+    }
+  }
+
+  total
+}
+
 fn main() {
   minutes = if Env.args() is [arg] {
     arg.to_int() else panic("give a number of minutes")
@@ -76,8 +101,11 @@ fn main() {
   plan = overlays.plan(timeline, shown, costs)
   took = Clock.monotonic() - began
 
+  cost = plan.tracks.sum(track => track.cost)
+  if cost != itemized_cost(plan, timeline, costs) { panic("the plan's cost doesn't add up") }
+
   placements = plan.tracks.sum(track => track.placements.size)
   Console.print("{timeline.regions.size} regions and {shown.size} overlays took {took}")
-  Console.print("{placements} placements, which cost {plan.tracks.sum(track => track.cost)}")
+  Console.print("{placements} placements, which cost {cost}")
   Console.print("{plan.covers.size} covers, in {plan.covered.size} spans")
 }
