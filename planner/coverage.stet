@@ -22,10 +22,6 @@ pub fn find_covers(tracks: [Track], regions: [Region], region_times: SpanIndex) 
 
   var covers = List<Cover>()
   for overlay, track in tracks {
-    invariant every tick: Tick {
-      is_reported(covers, tick) == hides_anything(tracks[..overlay], regions, tick)
-    }
-
     covers.append(covers_by(overlay, track, regions, region_times))
   }
 

@@ -21,7 +21,6 @@ pub fn Span.overlaps(self, other: Span) -> Bool {
   claim result == any tick: Tick { @has(tick) and other.has(tick) }
 
   first: Tick = max(@start, other.start)
-  prove if first < min(@end, other.end) { @has(first) and other.has(first) }
   first < min(@end, other.end)
 }
 

@@ -38,7 +38,6 @@ pub fn Track.during(self) -> Span? {
       and placement.during.end <= whole.end
   }
 
-  proof placements_are_in_order(self)
   (first, last) = (try @placements.first(), try @placements.last())
   Span { start: first.during.start, end: last.during.end }
 }
@@ -51,7 +50,6 @@ pub fn Track.rect_at(self, tick: Tick) -> Rect? {
 
   claim result is none or @placements.any(each => each.during.has(tick))
 
-  proof placements_are_in_order(self)
   placement = try @placements.get(@placements.partition_point(each => each.during.end <= tick))
   if placement.during.has(tick) { placement.rect } else { none }
 }

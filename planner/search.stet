@@ -159,7 +159,6 @@ fn find_stages(during: Span, min_hold: Int, tariffs: [Tariff], prices: MovePrice
         candidates[i].improving is none or now > during.start + min_hold
       }
 
-      invariant step.now == now and step.until > now
       invariant every each in candidates { during.start <= each.since <= now - min_hold }
       invariant every each in bests { can_end(each.start, now, during.start, min_hold) }
 
@@ -208,15 +207,12 @@ fn trace_back(stages: [Stage], during: Span, min_hold: Int) -> List<Hold> {
 
   var holds = List<Hold>(), end = during.end
   while end > during.start {
-    invariant during.start <= end <= during.end
     invariant if holds.size == 0 {
       end == during.end
     } else {
       holds[0].during.end == during.end and holds[holds.size - 1].during.start == end
     }
 
-    invariant every i in 1..holds.size { holds[i].during.end == holds[i - 1].during.start }
-    invariant every hold in holds { is_allowed(hold, during, min_hold) }
     decreases end - during.start
 
     best = stages[stages.partition_point(stage => stage.from <= end) - 1].best

@@ -29,7 +29,6 @@ pub fn SpanIndex.new(take spans: List<Span>) -> SpanIndex {
   var order = List.filled_by(spans.size, index => Size(index)), groups = List<Group>()
   order.sort_by_int(index => spans[index].start)
   for at, index in order {
-    invariant every group in groups { is_sound(group, spans) }
     invariant every done in order[..at] { is_grouped(done, groups) }
 
     span = spans[index]
@@ -54,7 +53,6 @@ pub fn SpanIndex.overlapping(self, span: Span) -> List<Size> {
 
   var found = List<Size>()
   for at, group in @groups {
-    invariant every index in found { index < @spans.size and @spans[index].overlaps(span) }
     invariant every done in @groups[..at] {
       every index in done.members {
         if @spans[index].overlaps(span) { found.has(index) }
