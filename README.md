@@ -101,6 +101,8 @@ Proved of every plan that's returned ([planner/rules.stet](planner/rules.stet) h
 - A still overlay never moves.
 - `covered` has exactly the ticks at which an overlay is over a region that has some weight.
 
+It's also proved that `plan` never runs forever.
+
 Checked on every call, by a check that's proved to miss nothing:
 - No two overlays overlap. A path that would is refused with `NoRoom`.
 
@@ -109,5 +111,4 @@ Only tested:
   reported. Overlays go in priority order, and one is only refused if it has no path. All that is
   compared with two slow models on 5,000 random timelines. One model tries every possible path.
 - The details in `covers` and `NoRoom`, and that `covered` is in order with its spans joined.
-- That `plan` finishes without a panic. Its arithmetic is guarded at run time, and is tested at the
-  limits above.
+- That `plan` doesn't panic. Its arithmetic is guarded at run time, and is tested at the limits above.

@@ -59,6 +59,8 @@ pub fn plan(timeline: Timeline, overlays: [Overlay], move_costs: MoveCosts) -> P
     }
   }
 
+  claim terminates
+
   region_times = SpanIndex.new(timeline.regions.map(region => region.during))
   tracks = turns.place_all(timeline, region_times, overlays, move_costs)
   covers = coverage.find_covers(tracks, timeline.regions, region_times)
