@@ -2,7 +2,7 @@
 
 import overlays { MoveCosts, NoRoom, Overlay, Rect, Region, Span, Timeline }
 import random
-import ./worlds { World, random_world, shared_pixels }
+import ./worlds { World, crowded_world, random_world, roomy_world, shared_pixels }
 
 // A path has a position for each tick that the overlay is shown.
 data Way { cost: Int, moves: Int, positions: List<Int> }
@@ -105,19 +105,29 @@ type Outcome = placed(List<Way?>) | refused(Int)
 
 fn model_outcome(world: World, solve: fn(Puzzle) -> Way?) -> Outcome {
   var ways = List.filled<Way?>(world.shown.size, none), taken = List<(Int, Rect)>()
-  for priority in [1, 0, -1] {
-    for index, overlay in world.shown {
-      if overlay.priority != priority { continue }
-      way = solve(puzzle_for(world, overlay, taken)) else return :refused(index)
-      for offset, position in way.positions {
-        taken.push((overlay.during.start + offset, overlay.positions[position]))
-      }
-
-      ways[index] = way
+  while next_to_place(world.shown, ways) is some(index) {
+    overlay = world.shown[index]
+    way = solve(puzzle_for(world, overlay, taken)) else return :refused(index)
+    for offset, position in way.positions {
+      taken.push((overlay.during.start + offset, overlay.positions[position]))
     }
+
+    ways[index] = way
   }
 
   :placed(ways)
+}
+
+// Of the overlays that have no path yet, returns the first that none of the others outranks.
+fn next_to_place(shown: [Overlay], ways: [Way?]) -> Int? {
+  var next: Int? = none
+  for index, overlay in shown {
+    if ways[index] is not none { continue }
+    if next is some(rival) and shown[rival].priority >= overlay.priority { continue }
+    next = index
+  }
+
+  next
 }
 
 // Plans the world on a clock that's `scale` times as fine, and reads the plan on the world's own.
@@ -188,4 +198,17 @@ test "the random worlds have refusals, and plenty of moves" {
   }
 
   expect 10 < refusals < 100 and moves > 300
+}
+
+test "each track is the best when there are dozens of positions" {
+  var rng = random.new(each(0..60))
+  world = roomy_world(edit rng)
+  expect real_outcome(world, 1) == model_outcome(world, try_every_hold)
+}
+
+test "hundreds of overlays take their turns by priority, however high or low that is" {
+  var rng = random.new(each(0..10))
+  world = crowded_world(edit rng, each(20, 300))
+  outcome = real_outcome(world, 1)
+  expect outcome is :placed(_) and outcome == model_outcome(world, try_every_hold)
 }

@@ -1,6 +1,7 @@
 // Small stories, told through the package's public names.
 
 import overlays { MoveCosts, NoRoom, Overlay, Rect, Region, Span, Timeline, Track }
+import ./worlds { row }
 
 const bottom = Rect { x: 0, y: 80, width: 100, height: 20 }
 const top = Rect { x: 0, y: 0, width: 100, height: 20 }
@@ -68,6 +69,13 @@ test "the higher priority chooses first, and otherwise the one that's listed fir
   expect paths(Timeline {}, [caption, Overlay { ..caption, priority: 1 }]) == ["0-100@1", "0-100@0"]
   last = Overlay { ..caption, priority: Int.min_value() }
   expect paths(Timeline {}, [last, caption]) == ["0-100@1", "0-100@0"]
+}
+
+test "the one clear position is found, however far down the list it is" {
+  (positions, clear) = (row(1100), each(8, 64, 256, 1099))
+  regions =
+    positions.filter(rect => rect.x != clear).map(rect => Region { rect, during: span(0, 9) })
+  expect paths(Timeline { regions }, [Overlay { ..caption, positions }]) == ["0-100@{clear}"]
 }
 
 test "two overlays can swap places on the same tick" {

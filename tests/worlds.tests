@@ -51,6 +51,52 @@ pub fn random_world(edit rng: Rng, ticks: Int, max_positions: Int) -> World {
   }
 }
 
+// Two overlays have the same long row of positions, and most of it is important at any time.
+pub fn roomy_world(edit rng: Rng) -> World {
+  ticks = 16
+  positions = row(9 + rng.below(70))
+  var timeline = Timeline { scene_changes: [rng.below(ticks), rng.below(ticks)] }
+  for rect in positions {
+    for _ in 0..6 {
+      start = rng.below(ticks + 4) - 4
+      during = Span { start, end: start + 8 }
+      timeline.regions.push(Region { rect, during, weight: rng.below(40) })
+    }
+  }
+
+  shown = List.filled_by(2, index => Overlay {
+    name: "overlay {index}",
+    during: Span { start: 0, end: ticks },
+    positions,
+    min_hold: rng.below(6),
+  })
+
+  World { timeline, shown, costs: MoveCosts { mid_scene: 5, at_scene_change: 1 } }
+}
+
+// A new overlay appears at each tick, and they all want the same end of a row that has room for
+// them. So where each one ends up shows which went before it.
+pub fn crowded_world(edit rng: Rng, count: Int) -> World {
+  // Some of these differ only beyond 32 bits, or by less than a float can tell.
+  bases = [Int.min_value(), -(1 << 32), -1, 1, 1000, 1 << 32, Int.max_value() - 2]
+  var shown = List<Overlay>()
+  for index in 0..count {
+    shown.push(Overlay {
+      name: "overlay {index}",
+      during: Span { start: index, end: index + 1 + rng.below(6) },
+      positions: row(6),
+      priority: bases[rng.below(bases.size)] + rng.below(3),
+    })
+  }
+
+  rng.shuffle(edit shown)
+  World { timeline: Timeline {}, shown, costs: MoveCosts { mid_scene: 1, at_scene_change: 1 } }
+}
+
+pub fn row(count: Int) -> List<Rect> {
+  List.filled_by(count, x => Rect { x, y: 0, width: 1, height: 1 })
+}
+
 // One in twenty has no area.
 fn random_rect(edit rng: Rng, max_extent: Int) -> Rect {
   Rect {
