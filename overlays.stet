@@ -59,6 +59,7 @@ pub fn plan(timeline: Timeline, overlays: [Overlay], move_costs: MoveCosts) -> P
     }
   }
 
+  claim if succeeds { rules.is_in_order_with_gaps(result.covered) }
   claim terminates
 
   region_times = SpanIndex.new(timeline.regions.map(region => region.during))

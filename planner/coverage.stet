@@ -2,8 +2,9 @@
 
 import ./geometry { Span, Tick }
 import ./overlay { Track }
-import ./rules { hides, hides_anything, includes, placement_hides }
+import ./rules { hides, hides_anything, includes, is_in_order_with_gaps, placement_hides }
 import ./span_index { SpanIndex }
+import ./spans
 import ./timeline { Region }
 
 // An unbroken time for which an overlay hides some of a region. Both are given by index.
@@ -60,43 +61,23 @@ fn hidden_spans(track: Track, region: Region) -> List<Span> {
   claim every tick: Tick { includes(result, tick) == hides(track, region, tick) }
 
   placements = track.placements_during(region.during)
-  var spans = List<Span>()
+  var hidden = List<Span>()
   for at, placement in placements {
     invariant every tick: Tick {
-      includes(spans, tick) == any done in placements[..at] { placement_hides(done, region, tick) }
+      includes(hidden, tick) == any done in placements[..at] { placement_hides(done, region, tick) }
     }
 
     both = placement.during.intersection(region.during) else continue
-    if region.cost_per_tick(placement.rect) > 0 { add_span(edit spans, both) }
+    if region.cost_per_tick(placement.rect) > 0 { spans.add(edit hidden, both) }
   }
 
-  spans
+  hidden
 }
 
 // Returns the times when anything is covered, in order and with a gap between each and the next.
 pub fn covered_spans(covers: [Cover]) -> List<Span> {
   claim every tick: Tick { includes(result, tick) == is_reported(covers, tick) }
+  claim is_in_order_with_gaps(result)
 
-  var pieces = covers.map(cover => cover.during), spans = List<Span>()
-  pieces.sort_by_int(piece => piece.start)
-  for at, piece in pieces {
-    invariant every tick: Tick { includes(spans, tick) == includes(pieces[..at], tick) }
-
-    add_span(edit spans, piece)
-  }
-
-  spans
-}
-
-// Adds a span, joining it to the last one if it starts during that one or just as it ends.
-fn add_span(edit spans: List<Span>, span: Span) {
-  claim every tick: Tick {
-    includes(spans, tick) == (includes(old spans, tick) or span.has(tick))
-  }
-
-  if spans.last() is some(last) and last.start <= span.start <= last.end {
-    spans[spans.size - 1] = Span { start: last.start, end: max(last.end, span.end) }
-  } else {
-    spans.push(span)
-  }
+  spans.union(covers.map(cover => cover.during))
 }

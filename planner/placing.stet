@@ -1,11 +1,12 @@
 // Places one overlay, among the regions and the earlier overlays that share its time.
 
-import ./geometry { Rect, Tick }
+import ./geometry { Rect, Span, Tick }
 import ./moves { MovePrices }
 import ./overlay { Overlay, Placement, Track }
 import ./rules
 import ./score { Rate }
 import ./search
+import ./spans
 import ./tariff { Charge, Tariff }
 import ./timeline { Region }
 
@@ -47,13 +48,21 @@ fn tariff_at(rect: Rect, regions: [Region], obstacles: [Obstacle]) -> Tariff {
     }
   }
 
-  for obstacle in obstacles {
-    if obstacle.placement.rect.overlaps(rect) {
-      charges.push(Charge { during: obstacle.placement.during, rate: Rate { collisions: 1 } })
-    }
+  for during in blocked_spans(rect, obstacles) {
+    charges.push(Charge { during, rate: Rate { collisions: 1 } })
   }
 
   Tariff.new(charges)
+}
+
+// The spans are joined, so that a tick over several obstacles is still just one collision.
+fn blocked_spans(rect: Rect, obstacles: [Obstacle]) -> List<Span> {
+  var blocked = List<Span>()
+  for obstacle in obstacles {
+    if obstacle.placement.rect.overlaps(rect) { blocked.push(obstacle.placement.during) }
+  }
+
+  spans.union(blocked)
 }
 
 // Returns a collision between the track and an obstacle, if there is one.

@@ -74,3 +74,9 @@ pub spec fn hides_anything(tracks: [Track], regions: [Region], tick: Int) -> Boo
 pub spec fn includes(spans: [Span], tick: Int) -> Bool {
   any span in spans { span.has(tick) }
 }
+
+pub spec fn is_in_order_with_gaps(spans: [Span]) -> Bool {
+  every j in 0..spans.size {
+    every i in 0..j { spans[i].end < spans[j].start }
+  }
+}

@@ -1,8 +1,9 @@
 // Checks that a refusal points at a real conflict.
 
-import overlays { NoRoom }
+import overlays { MoveCosts, NoRoom, Overlay, Rect, Span, Timeline }
 import random
-import ./worlds { random_world, shared_pixels }
+import ./models { model_ways, try_every_hold }
+import ./worlds { World, random_world, shared_pixels }
 
 test "a refusal names an earlier overlay that's really in the way then" {
   var rng = random.new(each(0..500))
@@ -24,4 +25,42 @@ test "a refusal names an earlier overlay that's really in the way then" {
     expect refused.positions.any(position => shared_pixels(position, rect) > 0)
     return
   }
+}
+
+test "a refusal describes the path that collides for the least time" {
+  var rng = random.new(each(0..2000))
+  world = random_world(edit rng, 20, 3)
+  _ = overlays.plan(world.timeline, world.shown, world.costs) catch NoRoom(refusal) {
+    ways = model_ways(world, try_every_hold)
+    rects = [refusal.overlay, refusal.blocker].map(index => {
+      (overlay, way) = (world.shown[index], ways[index] else panic("it never had a turn"))
+      overlay.positions[way.positions[refusal.at - overlay.during.start]]
+    })
+
+    expect shared_pixels(rects[0], rects[1]) > 0
+    return
+  }
+}
+
+fn fixed(x: Int, width: Int, end: Int) -> Overlay {
+  positions: List<Rect> = [Rect { x, y: 0, width, height: 1 }]
+  Overlay { name: "fixed", during: Span { start: 0, end }, positions }
+}
+
+// Returns what's in the way of a still overlay that may fill 0 to 10, or 10 to 20.
+fn blocker_among(earlier: List<Overlay>) -> Int {
+  left = Rect { x: 0, y: 0, width: 10, height: 1 }
+  logo = Overlay { ..fixed(0, 10, 9), positions: [left, Rect { ..left, x: 10 }], is_still: true }
+  costs = MoveCosts { mid_scene: 1, at_scene_change: 1 }
+  _ = overlays.plan(Timeline {}, earlier + [logo], costs) catch refusal { return refusal.blocker }
+  panic("it found room")
+}
+
+test "a tick counts the same, whichever overlay is in the way" {
+  expect blocker_among([fixed(0, 10, 5), fixed(10, 10, 4)]) == 1
+  expect blocker_among([fixed(0, 10, 4), fixed(10, 10, 5)]) == 0
+}
+
+test "a tick counts once, however many overlays are in the way" {
+  expect blocker_among([fixed(0, 10, 5), fixed(10, 5, 3), fixed(15, 5, 3)]) == 1
 }
