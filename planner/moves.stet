@@ -8,15 +8,29 @@ pub type MoveCost = Int where it >= 0
 pub data MoveCosts { mid_scene: MoveCost, at_scene_change: MoveCost }
   where at_scene_change <= mid_scene
 
+pub spec fn MoveCosts.at(self, scene_changes: [Tick], tick: Int) -> Int {
+  if any change in scene_changes { change == tick } { @at_scene_change } else { @mid_scene }
+}
+
 pub type MovePrices { costs: MoveCosts, scene_changes: List<Tick> }
+  claim @scene_changes.sorted((a, b) => a < b)
+
+pub spec fn MovePrices.cost_at(self, tick: Int) -> Int { @costs.at(@scene_changes, tick) }
 
 pub fn MovePrices.new(costs: MoveCosts, scene_changes: [Tick]) -> MovePrices {
+  claim every tick: Tick { result.cost_at(tick) == costs.at(scene_changes, tick) }
+
   MovePrices { costs, scene_changes: scene_changes.sorted() }
 }
 
 // Returns the cost of a move at `now`, and the next tick at which it may differ, if there is one.
 pub fn MovePrices.at(self, now: Int) -> (MoveCost, Int?) {
   claim if result.1 is some(next) { next > now }
+  claim every tick: Tick {
+    if now <= tick and (result.1 is none or (result.1 is some(next) and tick < next)) {
+      result.0 == @cost_at(tick)
+    }
+  }
 
   index = @scene_changes.partition_point(change => change < now)
   change = @scene_changes.get(index) else return (@costs.mid_scene, none)

@@ -1,5 +1,7 @@
 // How good a path is, and how that changes from tick to tick.
 
+import ./total { Total }
+
 // Scores are compared field by field, and the lower one is better. A collision is a tick spent over
 // an earlier overlay. No saving makes up for one, so the best path only collides if every path
 // does.
@@ -11,6 +13,20 @@ pub data Rate { collisions: Int = 0, cost: Int = 0 }
 
 // A score that grows at a steady rate, and is `base` at tick 0.
 pub data Line { base: Score = Score {}, rate: Rate = Rate {} }
+
+pub spec fn Score.exact(self) -> Total {
+  Total { collisions: @collisions, cost: @cost, moves: @moves }
+}
+
+pub spec fn Rate.exact(self) -> Total { Total { collisions: @collisions, cost: @cost } }
+
+pub spec fn Line.exact_at(self, tick: Int) -> Total {
+  Total {
+    collisions: @base.collisions + @rate.collisions * tick,
+    cost: @base.cost + @rate.cost * tick,
+    moves: @base.moves,
+  }
+}
 
 pub fn Score.plus(self, other: Score) -> Score {
   Score {
@@ -40,34 +56,76 @@ pub fn Rate.over(self, ticks: Int) -> Score {
 
 pub fn Rate.is_rising(self) -> Bool { (@collisions, @cost) > (0, 0) }
 
-pub fn Line.at(self, tick: Int) -> Score { @base.plus(@rate.over(tick)) }
+pub fn Line.at(self, tick: Int) -> Score {
+  claim result.exact() == @exact_at(tick)
+
+  @base.plus(@rate.over(tick))
+}
 
 pub fn Line.plus(self, other: Line) -> Line {
+  claim every tick: Int {
+    result.exact_at(tick) == @exact_at(tick).plus(other.exact_at(tick))
+  }
+
   Line { base: @base.plus(other.base), rate: @rate.plus(other.rate) }
 }
 
 pub fn Line.minus(self, other: Line) -> Line {
+  claim every tick: Int {
+    result.exact_at(tick) == @exact_at(tick).minus(other.exact_at(tick))
+  }
+
   Line { base: @base.minus(other.base), rate: @rate.plus(other.rate.negated()) }
 }
 
-pub fn Line.raised(self, by: Score) -> Line { Line { ..self, base: @base.plus(by) } }
+pub fn Line.raised(self, by: Score) -> Line {
+  claim every tick: Int { result.exact_at(tick) == @exact_at(tick).plus(by.exact()) }
+
+  Line { ..self, base: @base.plus(by) }
+}
 
 // Returns the line that has each of this one's scores `ticks` later.
-pub fn Line.delayed(self, ticks: Int) -> Line { Line { ..self, base: @at(-ticks) } }
+pub fn Line.delayed(self, ticks: Int) -> Line {
+  claim every tick: Int { result.exact_at(tick) == @exact_at(tick - ticks) }
+
+  Line { ..self, base: @at(-ticks) }
+}
 
 // Returns a tick after `now`, and no later than `limit`, before which the two lines stay in the
 // order that they have now.
 pub fn Line.keeps_order_until(self, other: Line, now: Int, limit: Int) -> Int {
   require now < limit
   claim now < result <= limit
-
-  gap = @minus(other)
-  gap_now = gap.at(now)
-  if gap_now.collisions != 0 or gap.rate.collisions != 0 {
-    now + ticks_with_same_sign(gap_now.collisions, gap.rate.collisions, limit - now)
-  } else {
-    now + ticks_with_same_sign(gap_now.cost, gap.rate.cost, limit - now)
+  claim every tick in now..result {
+    @is_at_most(other, tick) == @is_at_most(other, now)
+      and other.is_at_most(self, tick) == other.is_at_most(self, now)
   }
+
+  @minus(other).keeps_sign_until(now, limit)
+}
+
+fn Line.keeps_sign_until(self, now: Int, limit: Int) -> Int {
+  require now < limit
+  claim now < result <= limit
+  claim every tick in now..result { @exact_at(tick).sign() == @exact_at(now).sign() }
+
+  score = @at(now)
+  ticks = if score.collisions != 0 or @rate.collisions != 0 {
+    ticks_with_same_sign(score.collisions, @rate.collisions, limit - now)
+  } else {
+    ticks_with_same_sign(score.cost, @rate.cost, limit - now)
+  }
+
+  prove every tick in now..now + ticks { @exact_at(tick).sign() == @exact_at(now).sign() } by {
+    prove @exact_at(tick).collisions == score.collisions + @rate.collisions * (tick - now)
+    prove @exact_at(tick).cost == score.cost + @rate.cost * (tick - now)
+  }
+
+  now + ticks
+}
+
+pub spec fn Line.is_at_most(self, other: Line, tick: Int) -> Bool {
+  @exact_at(tick).is_at_most(other.exact_at(tick))
 }
 
 // Counts the ticks, up to `limit`, for which a number keeps its sign as it changes by `rate` a

@@ -1,0 +1,34 @@
+// A score as the proofs see it, with numbers that can't overflow.
+
+pub spec data Total { collisions: Int = 0, cost: Int = 0, moves: Int = 0 }
+
+pub spec fn Total.plus(self, other: Total) -> Total {
+  Total {
+    collisions: @collisions + other.collisions,
+    cost: @cost + other.cost,
+    moves: @moves + other.moves,
+  }
+}
+
+pub spec fn Total.minus(self, other: Total) -> Total {
+  Total {
+    collisions: @collisions - other.collisions,
+    cost: @cost - other.cost,
+    moves: @moves - other.moves,
+  }
+}
+
+// It has fewer collisions, or else a lower cost, or else no more moves.
+pub spec fn Total.is_at_most(self, other: Total) -> Bool {
+  if @collisions != other.collisions { return @collisions < other.collisions }
+  if @cost != other.cost { return @cost < other.cost }
+  @moves <= other.moves
+}
+
+pub spec fn Total.sign(self) -> Int {
+  if self == Total {} { 0 } else if @is_at_most(Total {}) { -1 } else { 1 }
+}
+
+pub spec fn lower(a: Total, b: Total) -> Total {
+  if a.is_at_most(b) { a } else { b }
+}
