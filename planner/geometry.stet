@@ -1,7 +1,10 @@
 // Stretches of time, and rectangles on the screen.
 
+pub const first_tick = -(1 << 61)
+pub const last_tick = 1 << 61
+
 // A time, in whatever unit the caller chooses. The range lets a length be added to any time.
-pub type Tick = Int where -(1 << 61) <= it <= 1 << 61
+pub type Tick = Int where first_tick <= it <= last_tick
 
 // A distance on the screen. The range lets an area fit in an Int.
 pub type Coordinate = Int where -(1 << 31) <= it <= 1 << 31

@@ -72,7 +72,16 @@ type Candidate {
   improving: Line?,
 }
 
+spec fn Candidate.can_read(self, tariffs: [Tariff], now: Int, min_hold: Int) -> Bool {
+  @position < tariffs.size
+    and @at_end.can_read(tariffs[@position], now)
+    and @at_start.can_read(tariffs[@position], now - min_hold)
+}
+
 fn Candidate.new(position: Size, tariff: Tariff, start: Tick) -> Candidate {
+  claim result.position == position and result.since == start and result.improving is none
+  claim result.at_end.can_read(tariff, start) and result.at_start.can_read(tariff, start)
+
   var meter = Meter.new()
   _ = meter.advance(tariff, start)
   offset = Score {}.minus(meter.total.at(start))
@@ -89,6 +98,10 @@ fn Candidate.advance(
   edit step: Step,
 ) -> Best {
   proved require step.now < step.until
+  proved require @at_end.can_read(tariff, step.now)
+    and @at_start.can_read(tariff, step.now - min_hold)
+  claim @at_end.can_read(tariff, step.now) and @at_start.can_read(tariff, step.now - min_hold)
+  claim @position == old @position
   claim step.now == old step.now and step.now < step.until
   claim @since == old @since
     or @since == step.now - min_hold
@@ -148,6 +161,7 @@ fn find_stages(during: Span, min_hold: Int, tariffs: [Tariff], prices: MovePrice
 
     invariant every each in candidates { during.start <= each.since <= now - min_hold }
     invariant every each in candidates { each.improving is none or now > during.start + min_hold }
+    invariant every each in candidates { each.can_read(tariffs, now, min_hold) }
     decreases during.end + 1 - now
 
     var step = Step { now, until: during.end + 1 }
@@ -160,6 +174,7 @@ fn find_stages(during: Span, min_hold: Int, tariffs: [Tariff], prices: MovePrice
       }
 
       invariant every each in candidates { during.start <= each.since <= now - min_hold }
+      invariant every each in candidates { each.can_read(tariffs, now, min_hold) }
       invariant every each in bests { can_end(each.start, now, during.start, min_hold) }
 
       bests.push(candidate.advance(tariffs[candidate.position], min_hold, arrival, edit step))

@@ -1,51 +1,125 @@
 // What it costs to sit in one position, as time goes by.
 
-import ./geometry { Span, Tick }
+part proofs/tariff
+
+import ./geometry { Span, Tick, first_tick, last_tick }
 import ./score { Line, Rate }
+import ./total { Total }
 
 // A rate that applies for a while. Charges that apply at the same time add up.
 pub data Charge { during: Span, rate: Rate }
 
+pub spec fn charged_at(charges: [Charge], tick: Int) -> Total {
+  Total {
+    collisions: charges.sum(each => if each.during.start <= tick < each.during.end {
+      each.rate.collisions
+    } else {
+      0
+    }),
+    cost: charges.sum(each => if each.during.start <= tick < each.during.end {
+      each.rate.cost
+    } else {
+      0
+    }),
+  }
+}
+
 data Change { at: Tick, by: Rate }
 
-// The changes are in order of time.
 pub type Tariff { changes: List<Change> }
+  claim @changes.sorted((a, b) => a.at <= b.at)
+
+pub spec fn Tariff.rate_at(self, tick: Int) -> Total {
+  opaque
+
+  claim result.moves == 0
+
+  rate_after(@changes, tick)
+}
+
+// The sum of the rates for all the ticks before this one.
+pub spec fn Tariff.total_before(self, tick: Int) -> Total {
+  decreases tick - first_tick
+  claim result.moves == 0
+
+  if tick <= first_tick { Total {} } else { @total_before(tick - 1).plus(@rate_at(tick - 1)) }
+}
 
 pub fn Tariff.new(charges: [Charge]) -> Tariff {
+  claim every tick: Tick { result.rate_at(tick) == charged_at(charges, tick) }
+
   var edges = List<Change>()
-  for charge in charges {
+  for index, charge in charges {
+    invariant every tick: Tick {
+      rate_after(edges, tick) == charged_at(charges[..index], tick)
+    }
+
     edges.push(Change { at: charge.during.start, by: charge.rate })
     edges.push(Change { at: charge.during.end, by: charge.rate.negated() })
   }
 
+  spec unsorted = edges
   edges.sort_by_int(edge => edge.at)
+  prove every tick: Tick { rate_after(edges, tick) == rate_after(unsorted, tick) }
+  Tariff { changes: net_changes(edges) }
+}
 
-  // A tracker gives a new region for each frame, often with the same cost as the last. Dropping the
-  // changes that cancel out saves the search a step for each.
+// A tracker gives a new region for each frame, often with the same cost as the last. Dropping the
+// changes that cancel out saves the search a step for each.
+fn net_changes(edges: [Change]) -> List<Change> {
+  proved require edges.sorted((a, b) => a.at < b.at)
+  claim result.sorted((a, b) => a.at <= b.at)
+  claim every tick: Tick { rate_after(result, tick) == rate_after(edges, tick) }
+
   var changes = List<Change>(), sum = Rate {}
   for index, edge in edges {
+    invariant sum == Rate {} or (0 < index < edges.size and edges[index - 1].at == edges[index].at)
+    invariant changes.sorted((a, b) => a.at <= b.at)
+    invariant index == edges.size or every change in changes { change.at < edges[index].at }
+    invariant every tick: Tick {
+      rate_after(edges[..index], tick) == rate_after(changes, tick)
+        .plus(if index > 0 and edges[index - 1].at <= tick { sum.exact() } else { Total {} })
+    }
+
     sum = sum.plus(edge.by)
     if edges.get(index + 1)?.at == edge.at { continue }
     if sum != Rate {} { changes.push(Change { at: edge.at, by: sum }) }
     sum = Rate {}
   }
 
-  Tariff { changes }
+  changes
 }
 
 // Reads one tariff, going forward in time. From the tick that it has reached until the next change,
 // `total` gives the sum of the charges for all earlier ticks.
 pub type Meter { pub readonly total: Line, passed: Size }
 
-pub fn Meter.new() -> Meter { Meter { total: Line {}, passed: 0 } }
+pub fn Meter.new() -> Meter {
+  claim every tariff: Tariff { result.can_read(tariff, first_tick) }
+
+  Meter { total: Line {}, passed: 0 }
+}
+
+// The meter is one of this tariff's, and hasn't gone beyond `now`.
+pub spec fn Meter.can_read(self, tariff: Tariff, now: Int) -> Bool {
+  @has_added(tariff) and @reached(tariff) <= now
+}
 
 // Moves on to `now`, and returns the time of the next change, if there is one.
-pub fn Meter.advance(edit self, tariff: Tariff, now: Int) -> Tick? {
+pub fn Meter.advance(edit self, tariff: Tariff, now: Tick) -> Tick? {
+  proved require @can_read(tariff, now)
   claim if result is some(next) { next > now }
+  claim @can_read(tariff, now)
+  claim @total.rate.exact() == tariff.rate_at(now)
+  claim every tick in now..=(result else last_tick) {
+    @total.exact_at(tick) == tariff.total_before(tick)
+  }
 
   loop {
+    invariant @can_read(tariff, now)
     decreases tariff.changes.size - @passed
 
+    proof reads_until_next_change(self, tariff)
     change = try tariff.changes.get(@passed)
     if change.at > now { return change.at }
     @total = @total.plus(Line { rate: change.by }.delayed(change.at))

@@ -1,0 +1,70 @@
+// Why a meter reads its tariff's total.
+
+part of tariff
+
+spec fn rate_after(changes: [Change], tick: Int) -> Total {
+  Total {
+    collisions: changes.sum(change => if change.at <= tick { change.by.collisions } else { 0 }),
+    cost: changes.sum(change => if change.at <= tick { change.by.cost } else { 0 }),
+  }
+}
+
+spec fn sum_of(changes: [Change]) -> Total {
+  Total {
+    collisions: changes.sum(change => change.by.collisions),
+    cost: changes.sum(change => change.by.cost),
+  }
+}
+
+// The time of the last change that the meter has passed.
+spec fn Meter.reached(self, tariff: Tariff) -> Int {
+  if 0 < @passed <= tariff.changes.size { tariff.changes[@passed - 1].at } else { first_tick }
+}
+
+// The time of the first change that it hasn't.
+spec fn Meter.due(self, tariff: Tariff) -> Int {
+  if @passed < tariff.changes.size { tariff.changes[@passed].at } else { last_tick + 1 }
+}
+
+spec fn Meter.has_added(self, tariff: Tariff) -> Bool {
+  @passed <= tariff.changes.size
+    and @total.rate.exact() == sum_of(tariff.changes[..@passed])
+    and @total.exact_at(@reached(tariff)) == tariff.total_before(@reached(tariff))
+}
+
+proof fn rate_between_changes(changes: [Change], passed: Int, tick: Int) {
+  require 0 <= passed <= changes.size
+  require every i in 0..changes.size { (changes[i].at <= tick) == (i < passed) }
+  claim rate_after(changes, tick) == sum_of(changes[..passed])
+  decreases changes.size
+
+  if changes.size > 0 {
+    rate_between_changes(changes[..changes.size - 1], min(passed, changes.size - 1), tick)
+  }
+}
+
+proof fn steady_rate_makes_a_line(tariff: Tariff, line: Line, from: Int, to: Int) {
+  require first_tick <= from <= to, line.exact_at(from) == tariff.total_before(from)
+  require every tick in from..to { tariff.rate_at(tick) == line.rate.exact() }
+  claim line.exact_at(to) == tariff.total_before(to)
+  decreases to - from
+
+  if from < to { steady_rate_makes_a_line(tariff, line, from, to - 1) }
+}
+
+proof fn reads_until_next_change(meter: Meter, tariff: Tariff) {
+  require meter.has_added(tariff)
+
+  spec from = meter.reached(tariff)
+  spec to = meter.due(tariff)
+  claim every tick in from..to { tariff.rate_at(tick) == meter.total.rate.exact() }
+  claim every tick in from..=to { meter.total.exact_at(tick) == tariff.total_before(tick) }
+
+  prove every tick in from..to { tariff.rate_at(tick) == meter.total.rate.exact() } by {
+    rate_between_changes(tariff.changes, meter.passed, tick)
+  }
+
+  prove every tick in from..=to { meter.total.exact_at(tick) == tariff.total_before(tick) } by {
+    steady_rate_makes_a_line(tariff, meter.total, from, tick)
+  }
+}
