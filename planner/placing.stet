@@ -3,6 +3,7 @@
 import ./geometry { Rect, Span, Tick }
 import ./moves { MovePrices }
 import ./overlay { Overlay, Placement, Track }
+import ./problem { Problem }
 import ./rules
 import ./score { Rate }
 import ./search
@@ -29,7 +30,8 @@ pub fn best_track(
   if overlay.during.length() == 0 { return Track { placements: [], cost: 0 } }
 
   tariffs = overlay.positions.map(rect => tariff_at(rect, regions, obstacles))
-  route = search.best_route(overlay.during, overlay.shortest_hold(), tariffs, prices)
+  problem = Problem { during: overlay.during, min_hold: overlay.shortest_hold(), tariffs, prices }
+  route = search.best_route(problem)
   placements = route.holds.map(hold => Placement {
     during: hold.during,
     rect: overlay.positions[hold.position],

@@ -9,28 +9,15 @@
 // in between, each of those scores is a straight line. So the search works with the lines, and
 // jumps to the next tick at which a rate changes or two lines cross. Its answer is the same.
 
-import ./geometry { Span, Tick }
-import ./moves { MovePrices }
-import ./score { Line, Score }
-import ./tariff { Meter, Tariff }
+part proofs/search
 
-// A stay in one position, which is an index into the overlay's list.
-pub data Hold { position: Size, during: Span }
+import ./geometry { Span, Tick }
+import ./problem { Hold, Problem }
+import ./score { Line, Score }
+import ./tariff { Meter }
+import ./total { Total }
 
 pub data Route { holds: List<Hold>, score: Score }
-
-// The holds fill the span from end to end, and none is too short.
-pub spec fn fills(holds: [Hold], during: Span, min_hold: Int) -> Bool {
-  holds.size > 0
-    and holds[0].during.start == during.start
-    and holds[holds.size - 1].during.end == during.end
-    and (every i in 1..holds.size { holds[i - 1].during.end == holds[i].during.start })
-    and every hold in holds { is_allowed(hold, during, min_hold) }
-}
-
-spec fn is_allowed(hold: Hold, during: Span, min_hold: Int) -> Bool {
-  during.start <= hold.during.start <= hold.during.end - min_hold and hold.during.end <= during.end
-}
 
 // When a path's last hold began: at a set tick, or `min_hold` before whichever tick the path ends
 // on.
@@ -41,12 +28,6 @@ data Best { score: Line, position: Size, start: Start }
 
 // A stage lasts until the next one. `move_cost` is the cost of ending one of its paths with a move.
 data Stage { from: Int, best: Best, move_cost: Int }
-
-// A hold with this start is long enough to end at `now`, and doesn't begin before `first`.
-spec fn can_end(start: Start, now: Int, first: Int, min_hold: Int) -> Bool {
-  first <= now - min_hold
-    and if start is :at(tick) { first <= tick <= now - min_hold } else { true }
-}
 
 // The time that the search can cover in one step, which each thing that it looks at may cut short.
 data Step { now: Int, until: Int }
@@ -72,60 +53,79 @@ type Candidate {
   improving: Line?,
 }
 
-spec fn Candidate.can_read(self, tariffs: [Tariff], now: Int, min_hold: Int) -> Bool {
-  @position < tariffs.size
-    and @at_end.can_read(tariffs[@position], now)
-    and @at_start.can_read(tariffs[@position], now - min_hold)
-}
+fn Candidate.new(problem: Problem, position: Size) -> Candidate {
+  require position < problem.tariffs.size
+  claim result.position == position and result.can_read(problem, problem.first_end())
+  claim result.is_right_at(problem, problem.first_end() - 1)
 
-fn Candidate.new(position: Size, tariff: Tariff, start: Tick) -> Candidate {
-  claim result.position == position and result.since == start and result.improving is none
-  claim result.at_end.can_read(tariff, start) and result.at_start.can_read(tariff, start)
-
+  start = problem.during.start
   var meter = Meter.new()
-  _ = meter.advance(tariff, start)
+  _ = meter.advance(problem.tariffs[position], start)
   offset = Score {}.minus(meter.total.at(start))
   Candidate { position, at_end: meter, at_start: meter, since: start, offset, improving: none }
 }
 
 // Returns the best paths that end in this position during the step. `arrival` is the score for
 // moving here, by the tick of the move, or none if a fresh hold would begin too soon for a move.
-fn Candidate.advance(
-  edit self,
-  tariff: Tariff,
-  min_hold: Int,
-  arrival: Line?,
-  edit step: Step,
-) -> Best {
-  proved require step.now < step.until
-  proved require @at_end.can_read(tariff, step.now)
-    and @at_start.can_read(tariff, step.now - min_hold)
-  claim @at_end.can_read(tariff, step.now) and @at_start.can_read(tariff, step.now - min_hold)
-  claim @position == old @position
-  claim step.now == old step.now and step.now < step.until
-  claim @since == old @since
-    or @since == step.now - min_hold
-    or (old @improving is not none and @since == step.now - 1 - min_hold)
-  claim result.start is :latest or result.start == :at(@since)
+fn Candidate.advance(edit self, problem: Problem, arrival: Line?, edit step: Step) -> Best {
+  proved require step.is_within(problem) and @can_read(problem, step.now)
+  proved require @is_right_at(problem, step.now - 1)
+  claim step.is_part_of(old step) and @can_read(problem, step.now)
+  claim @position == old @position and result.position == @position
+  claim every end in step.now..step.until {
+    if arrives_through(problem, arrival, step.now, end) {
+      @is_right_at(problem, end) and result.is_right_at(problem, end)
+    }
+  }
 
-  now = step.now
+  (now, min_hold) = (step.now, problem.min_hold)
+  tariff = problem.tariffs[@position]
   if @improving.take() is some(offsets) {
     (@since, @offset) = (now - 1 - min_hold, offsets.at(now - 1))
   }
 
+  prove @is_right_at(problem, now - 1)
   step.stop_at(@at_end.advance(tariff, now))
+  prove every end in now..step.until {
+    @at_end.total.exact_at(end) == problem.total_before(@position, end)
+  }
 
   if arrival is some(moved) {
     step.stop_at(@at_start.advance(tariff, now - min_hold).map(change => change + min_hold))
     offsets = moved.minus(@at_start.total).delayed(min_hold)
+    prove every end in now..step.until {
+      if arrives(problem, arrival, end) { is_fresh(problem, @position, offsets, end) }
+    }
 
     // The fresh hold wins a tie, so that an overlay doesn't move before it has to.
     if offsets.at(now) > @offset {
       step.stop_at_crossing(offsets, Line { base: @offset })
+      prove every end in now..step.until {
+        if arrives_through(problem, arrival, now, end) {
+          problem.offset(@position, end) == @offset.exact()
+        }
+      } by {
+        old_hold_stays(problem, @position, offsets, now, end)
+      }
     } else if offsets.rate.is_rising() {
       (@since, @offset) = (now - min_hold, offsets.at(now))
+      prove every end in now..step.until {
+        if arrives_through(problem, arrival, now, end) {
+          problem.offset(@position, end) == @offset.exact()
+        }
+      } by {
+        first_fresh_hold_stays(problem, @position, offsets, now, end)
+      }
     } else {
       @improving = offsets
+      prove every end in now..step.until {
+        if arrives_through(problem, arrival, now, end) {
+          problem.offset(@position, end) == offsets.exact_at(end)
+        }
+      } by {
+        each_fresh_hold_wins(problem, @position, offsets, now, end)
+      }
+
       return Best { score: @at_end.total.plus(offsets), position: @position, start: :latest }
     }
   }
@@ -133,64 +133,58 @@ fn Candidate.advance(
   Best { score: @at_end.total.raised(@offset), position: @position, start: :at(@since) }
 }
 
-// Returns the path with the lowest score, given a tariff for each position. Of paths that tie, it
-// prefers the first position and then the latest start for the last hold, and so on backward.
-pub fn best_route(during: Span, min_hold: Int, tariffs: [Tariff], prices: MovePrices) -> Route {
-  require 1 <= min_hold <= during.length(), tariffs.size > 0
-  claim fills(result.holds, during, min_hold)
+// Returns the path with the lowest score. Of paths that tie, it prefers the first position and then
+// the latest start for the last hold, and so on backward.
+pub fn best_route(problem: Problem) -> Route {
+  claim problem.is_path_to(problem.during.end, result.holds)
+  claim result.score.exact() == problem.score_of(result.holds)
+  claim result.score.exact() == problem.best(problem.during.end)
 
-  stages = find_stages(during, min_hold, tariffs, prices)
-  score = stages[stages.size - 1].best.score.at(during.end)
-  Route { holds: trace_back(stages, during, min_hold), score }
+  stages = find_stages(problem)
+  prove is_stage_at(stages, stages.size - 1, problem.during.end)
+  score = stages[stages.size - 1].best.score.at(problem.during.end)
+  Route { holds: trace_back(problem, stages), score }
 }
 
 // Finds the best complete path for each tick that one can end on.
-fn find_stages(during: Span, min_hold: Int, tariffs: [Tariff], prices: MovePrices) -> List<Stage> {
-  proved require min_hold >= 1
-  claim every stage in result {
-    can_end(stage.best.start, stage.from, during.start, min_hold)
-  }
+fn find_stages(problem: Problem) -> List<Stage> {
+  claim are_right_until(problem, result, problem.during.end + 1)
 
-  var candidates = List.filled_by(tariffs.size, at => Candidate.new(at, tariffs[at], during.start))
+  Problem { during, min_hold, .. } = problem
+  var candidates = List.filled_by(problem.tariffs.size, at => Candidate.new(problem, at))
   var stages = List<Stage>(), bests = List<Best>(), now = during.start + min_hold
   while now <= during.end {
-    invariant now >= during.start + min_hold
-    invariant every stage in stages {
-      can_end(stage.best.start, stage.from, during.start, min_hold)
-    }
-
-    invariant every each in candidates { during.start <= each.since <= now - min_hold }
-    invariant every each in candidates { each.improving is none or now > during.start + min_hold }
-    invariant every each in candidates { each.can_read(tariffs, now, min_hold) }
+    invariant problem.first_end() <= now <= during.end + 1
+    invariant are_right_until(problem, stages, now)
+    invariant can_all_read(problem, candidates, now)
+      and are_all_right_at(problem, candidates, now - 1)
     decreases during.end + 1 - now
 
     var step = Step { now, until: during.end + 1 }
-    arrival = arrival_score(stages, min_hold, edit step)
-
-    bests.clear()
-    for at, edit candidate in candidates {
-      invariant every i in at..candidates.size {
-        candidates[i].improving is none or now > during.start + min_hold
-      }
-
-      invariant every each in candidates { during.start <= each.since <= now - min_hold }
-      invariant every each in candidates { each.can_read(tariffs, now, min_hold) }
-      invariant every each in bests { can_end(each.start, now, during.start, min_hold) }
-
-      bests.push(candidate.advance(tariffs[candidate.position], min_hold, arrival, edit step))
-    }
-
+    arrival = arrival_score(problem, stages, edit step)
+    advance_all(problem, edit candidates, arrival, edit step, edit bests)
     best = lowest(bests, edit step)
-    (move_cost, next_price) = prices.at(now)
+    (move_cost, next_price) = problem.prices.at(now)
     step.stop_at(next_price)
+
+    stage = Stage { from: now, best, move_cost }
+    prove every end in now..step.until {
+      if arrives_through(problem, arrival, now, end) { stage.is_right_at(problem, end) }
+    } by {
+      lowest_is_best(problem, bests, best, end)
+    }
 
     // `arrival_score` took it that the last stage goes on. If it ends here, that only held for the
     // moves before now.
+    spec earlier = stages
     if not (stages.last() is some(last) and last.best == best and last.move_cost == move_cost) {
-      stages.push(Stage { from: now, best, move_cost })
+      stages.push(stage)
       step.stop_at(now + min_hold)
     }
 
+    proof step_is_right(problem, arrival, stage, step.until)
+    proof stages_are_extended(problem, earlier, stages, stage, step.until)
+    prove are_all_right_at(problem, candidates, step.until - 1)
     now = step.until
   }
 
@@ -198,45 +192,113 @@ fn find_stages(during: Span, min_hold: Int, tariffs: [Tariff], prices: MovePrice
 }
 
 // Returns the score for the move that begins a fresh hold, or none if no path is complete by then.
-fn arrival_score(stages: [Stage], min_hold: Int, edit step: Step) -> Line? {
-  begun = stages.partition_point(stage => stage.from <= step.now - min_hold)
-  step.stop_at(stages.get(begun).map(next => next.from + min_hold))
+fn arrival_score(problem: Problem, stages: [Stage], edit step: Step) -> Line? {
+  proved require step.is_within(problem) and are_right_until(problem, stages, step.now)
+  claim step.is_part_of(old step)
+  claim every end in step.now..step.until {
+    start = end - problem.min_hold
+    if start < step.now or (stages.last() is some(last) and last.is_right_at(problem, start)) {
+      arrives(problem, result, end)
+    }
+  }
+
+  begun = stages.partition_point(stage => stage.from <= step.now - problem.min_hold)
+  step.stop_at(stages.get(begun).map(next => next.from + problem.min_hold))
   stage = try stages.get(begun - 1)
+  prove every end in step.now..step.until { is_stage_at(stages, begun - 1, end - problem.min_hold) }
   stage.best.score.raised(Score { cost: stage.move_cost, moves: 1 })
+}
+
+// Takes each candidate through the step, and leaves its best paths in `bests`.
+fn advance_all(
+  problem: Problem,
+  edit candidates: List<Candidate>,
+  arrival: Line?,
+  edit step: Step,
+  edit bests: List<Best>,
+) {
+  proved require step.is_within(problem) and can_all_read(problem, candidates, step.now)
+  proved require are_all_right_at(problem, candidates, step.now - 1)
+  claim step.is_part_of(old step) and can_all_read(problem, candidates, step.now)
+  claim bests.size == candidates.size
+  claim every end in step.now..step.until {
+    if arrives_through(problem, arrival, step.now, end) {
+      are_all_right_at(problem, candidates, end) and has_each_position(problem, bests, end)
+    }
+  }
+
+  bests.clear()
+  for at, edit candidate in candidates {
+    invariant step.is_part_of(old step) and can_all_read(problem, candidates, step.now)
+    invariant bests.size == at
+    invariant every i in at..candidates.size { candidates[i].is_right_at(problem, step.now - 1) }
+    invariant every i in 0..at {
+      bests[i].position == i and every end in step.now..step.until {
+        if arrives_through(problem, arrival, step.now, end) {
+          candidates[i].is_right_at(problem, end) and bests[i].is_right_at(problem, end)
+        }
+      }
+    }
+
+    bests.push(candidate.advance(problem, arrival, edit step))
+  }
 }
 
 // Returns the first of the lowest, and stops the step where another may overtake it.
 fn lowest(bests: [Best], edit step: Step) -> Best {
+  proved require step.now < step.until
+  claim step.is_part_of(old step) and bests.has(result)
+  claim every end in step.now..step.until {
+    every other in bests { result.score.is_at_most(other.score, end) }
+  }
+
   winner = bests.min_by(best => best.score.at(step.now)) else panic("there's a position")
-  for other in bests { step.stop_at_crossing(winner.score, other.score) }
+  prove every other in bests { winner.score.is_at_most(other.score, step.now) }
+  for at, other in bests {
+    invariant step.is_part_of(old step)
+    invariant every end in step.now..step.until {
+      every done in bests[..at] { winner.score.is_at_most(done.score, end) }
+    }
+
+    step.stop_at_crossing(winner.score, other.score)
+  }
+
   winner
 }
 
-fn trace_back(stages: [Stage], during: Span, min_hold: Int) -> List<Hold> {
-  proved require 1 <= min_hold <= during.length()
-  proved require every stage in stages {
-    can_end(stage.best.start, stage.from, during.start, min_hold)
-  }
+fn trace_back(problem: Problem, stages: [Stage]) -> List<Hold> {
+  proved require are_right_until(problem, stages, problem.during.end + 1)
+  claim problem.is_path_to(problem.during.end, result)
+  claim problem.score_of(result) == problem.best(problem.during.end)
 
-  claim fills(result, during, min_hold)
-
+  Problem { during, min_hold, .. } = problem
   var holds = List<Hold>(), end = during.end
   while end > during.start {
+    invariant end == during.start or problem.first_end() <= end <= during.end
     invariant if holds.size == 0 {
       end == during.end
     } else {
       holds[0].during.end == during.end and holds[holds.size - 1].during.start == end
     }
 
+    invariant every i in 1..holds.size { holds[i].during.end == holds[i - 1].during.start }
+    invariant every hold in holds { problem.allows(hold) }
+    invariant problem.score_of(holds).plus(best_or_nothing(problem, end))
+      == problem.best(during.end)
+
     decreases end - during.start
 
-    best = stages[stages.partition_point(stage => stage.from <= end) - 1].best
+    index = stages.partition_point(stage => stage.from <= end) - 1
+    prove is_stage_at(stages, index, end) and stages[index].is_right_at(problem, end)
+    best = stages[index].best
     start: Tick = match best.start {
       :at(tick) => tick
       :latest => end - min_hold
     }
 
-    holds.push(Hold { position: best.position, during: Span { start, end } })
+    hold = Hold { position: best.position, during: Span { start, end } }
+    prove problem.best(end) == best_or_nothing(problem, start).plus(problem.hold_score(hold))
+    holds.push(hold)
     end = start
   }
 

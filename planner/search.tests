@@ -1,6 +1,6 @@
-import ./moves { MoveCosts }
+import ./moves { MoveCosts, MovePrices }
 import ./score { Rate }
-import ./tariff { Charge }
+import ./tariff { Charge, Tariff }
 
 fn tariff_of(costs: [(Tick, Tick, Int)]) -> Tariff {
   Tariff.new(costs.map(((start, end, cost)) => Charge {
@@ -13,7 +13,7 @@ fn tariff_of(costs: [(Tick, Tick, Int)]) -> Tariff {
 // starts, and where.
 fn starts(min_hold: Int, tariffs: [Tariff], scene_changes: [Tick]) -> List<(Int, Int)> {
   prices = MovePrices.new(MoveCosts { mid_scene: 50, at_scene_change: 5 }, scene_changes)
-  route = best_route(Span { start: 0, end: 100 }, min_hold, tariffs, prices)
+  route = best_route(Problem { during: Span { start: 0, end: 100 }, min_hold, tariffs, prices })
   route.holds.map(hold => (Int(hold.during.start), Int(hold.position)))
 }
 
