@@ -12,7 +12,7 @@ pub spec fn MoveCosts.at(self, scene_changes: [Tick], tick: Int) -> Int {
   if any change in scene_changes { change == tick } { @at_scene_change } else { @mid_scene }
 }
 
-pub type MovePrices { costs: MoveCosts, scene_changes: List<Tick> }
+pub type MovePrices { pub readonly costs: MoveCosts, pub readonly scene_changes: List<Tick> }
   claim @scene_changes.sorted((a, b) => a < b)
 
 pub spec fn MovePrices.cost_at(self, tick: Int) -> Int { @costs.at(@scene_changes, tick) }

@@ -1,21 +1,51 @@
 // Places one overlay, among the regions and the earlier overlays that share its time.
 
+part proofs/placing
+
 import ./geometry { Rect, Span, Tick }
 import ./moves { MovePrices }
 import ./overlay { Overlay, Placement, Track }
-import ./problem { Problem }
+import ./problem { Hold, Problem, no_path_beats_best }
 import ./rules
 import ./score { Rate }
 import ./search
 import ./spans
-import ./tariff { Charge, Tariff }
+import ./tariff { Charge, Tariff, charged_at }
 import ./timeline { Region }
+import ./total { Total }
 
 // A placement of an earlier overlay, with that overlay's index.
 pub data Obstacle { overlay: Size, placement: Placement }
 
 // An earlier overlay that a track runs into, and when.
 pub data Collision { overlay: Size, at: Tick }
+
+pub spec fn is_blocked(obstacles: [Obstacle], rect: Rect, tick: Int) -> Bool {
+  any each in obstacles {
+    each.placement.during.start <= tick < each.placement.during.end
+      and each.placement.rect.overlaps(rect)
+  }
+}
+
+pub spec fn time_blocked(obstacles: [Obstacle], rect: Rect, start: Int, end: Int) -> Int {
+  range_list(start, end).count(tick => is_blocked(obstacles, rect, tick))
+}
+
+pub spec fn score_of(
+  overlay: Overlay,
+  placements: [Placement],
+  regions: [Region],
+  obstacles: [Obstacle],
+  prices: MovePrices,
+) -> Total {
+  Total {
+    collisions: placements.sum(
+      each => time_blocked(obstacles, each.rect, each.during.start, each.during.end)
+    ),
+    cost: rules.cost_of(overlay, placements, regions, prices.scene_changes, prices.costs),
+    moves: max(placements.size - 1, 0),
+  }
+}
 
 // Returns the cheapest track that avoids the obstacles. If none does, it returns one that overlaps
 // them for the least time.
@@ -25,7 +55,14 @@ pub fn best_track(
   obstacles: [Obstacle],
   prices: MovePrices,
 ) -> Track {
-  claim rules.keeps_own_rules(overlay, result)
+  claim rules.is_path(overlay, result)
+  claim result.cost == score_of(overlay, result.placements, regions, obstacles, prices).cost
+  claim every rival: Track {
+    if rules.is_path(overlay, rival) {
+      score_of(overlay, result.placements, regions, obstacles, prices)
+        .is_at_most(score_of(overlay, rival.placements, regions, obstacles, prices))
+    }
+  }
 
   if overlay.during.length() == 0 { return Track { placements: [], cost: 0 } }
 
@@ -38,19 +75,44 @@ pub fn best_track(
     position: hold.position,
   })
 
+  prove is_problem_of(problem, overlay, regions, obstacles)
+  proof scores_agree(problem, overlay, regions, obstacles, route.holds, placements)
+  prove every rival: Track {
+    if rules.is_path(overlay, rival) {
+      route.score.exact()
+        .is_at_most(score_of(overlay, rival.placements, regions, obstacles, prices))
+    }
+  } by {
+    no_rival_beats_best(problem, overlay, regions, obstacles, rival)
+  }
+
   Track { placements, cost: route.score.cost }
 }
 
 fn tariff_at(rect: Rect, regions: [Region], obstacles: [Obstacle]) -> Tariff {
+  claim is_tariff_of(result, rect, regions, obstacles)
+
   var charges = List<Charge>()
-  for region in regions {
+  for at, region in regions {
+    invariant every tick: Tick {
+      charged_at(charges, tick) == Total { cost: rules.covering_at(regions[..at], rect, tick) }
+    }
+
     cost = region.cost_per_tick(rect)
     if cost > 0 {
       charges.push(Charge { during: region.during, rate: Rate { cost } })
     }
   }
 
-  for during in blocked_spans(rect, obstacles) {
+  blocked = blocked_spans(rect, obstacles)
+  for at, during in blocked {
+    invariant every tick: Tick {
+      charged_at(charges, tick) == Total {
+        collisions: Int(rules.includes(blocked[..at], tick)),
+        cost: rules.covering_at(regions, rect, tick),
+      }
+    }
+
     charges.push(Charge { during, rate: Rate { collisions: 1 } })
   }
 
@@ -59,8 +121,18 @@ fn tariff_at(rect: Rect, regions: [Region], obstacles: [Obstacle]) -> Tariff {
 
 // The spans are joined, so that a tick over several obstacles is still just one collision.
 fn blocked_spans(rect: Rect, obstacles: [Obstacle]) -> List<Span> {
+  claim every tick: Tick {
+    rules.includes(result, tick) == is_blocked(obstacles, rect, tick)
+  }
+
+  claim rules.is_in_order_with_gaps(result)
+
   var blocked = List<Span>()
-  for obstacle in obstacles {
+  for at, obstacle in obstacles {
+    invariant every tick: Tick {
+      rules.includes(blocked, tick) == is_blocked(obstacles[..at], rect, tick)
+    }
+
     if obstacle.placement.rect.overlaps(rect) { blocked.push(obstacle.placement.during) }
   }
 

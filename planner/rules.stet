@@ -1,6 +1,7 @@
 // The rules that every plan keeps, as the claims on `plan` state them.
 
-import ./geometry { Span }
+import ./geometry { Rect, Span, Tick }
+import ./moves { MoveCosts }
 import ./overlay { Overlay, Placement, Track }
 import ./timeline { Region }
 
@@ -34,6 +35,40 @@ pub spec fn keeps_own_rules(overlay: Overlay, track: Track) -> Bool {
       overlay.during.start <= placement.during.start and placement.during.end <= overlay.during.end
     })
     and (not overlay.is_still or track.placements.size <= 1)
+}
+
+// It's one of the ways that the overlay could be shown, if nothing else were on the screen.
+pub spec fn is_path(overlay: Overlay, track: Track) -> Bool {
+  keeps_own_rules(overlay, track)
+    and every placement in track.placements { placement.during.start < placement.during.end }
+}
+
+// What it costs to fill `rect` for one tick.
+pub spec fn covering_at(regions: [Region], rect: Rect, tick: Int) -> Int {
+  regions.sum(region => if region.during.start <= tick < region.during.end {
+    region.hidden_weight(rect)
+  } else {
+    0
+  })
+}
+
+pub spec fn covering(regions: [Region], rect: Rect, start: Int, end: Int) -> Int {
+  range_list(start, end).sum(tick => covering_at(regions, rect, tick))
+}
+
+// Each placement pays for what it covers, and all but the first pay for a move.
+pub spec fn cost_of(
+  overlay: Overlay,
+  placements: [Placement],
+  regions: [Region],
+  scene_changes: [Tick],
+  costs: MoveCosts,
+) -> Int {
+  placements.sum(placement => {
+    Span { start, end } = placement.during
+    move = if start == overlay.during.start { 0 } else { costs.at(scene_changes, start) }
+    move + covering(regions, placement.rect, start, end)
+  })
 }
 
 // There's a tick at which both are shown and share a pixel.

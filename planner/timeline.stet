@@ -10,9 +10,21 @@ pub data Region { rect: Rect, during: Span, weight: Weight = 100 }
 // Neither list has to be in order.
 pub data Timeline { regions: List<Region> = [], scene_changes: List<Tick> = [] }
 
-// Returns what an overlay at `rect` costs for each tick of this region. That's the share of the
-// weight that it hides, rounded up so that hiding a sliver is never free.
+// The share of the weight that `rect` hides, rounded up so that hiding a sliver is never free.
+pub spec fn Region.hidden_weight(self, rect: Rect) -> Int {
+  opaque
+
+  claim 0 <= result <= @weight
+
+  width = min(@rect.x + @rect.width, rect.x + rect.width) - max(@rect.x, rect.x)
+  height = min(@rect.y + @rect.height, rect.y + rect.height) - max(@rect.y, rect.y)
+  if width <= 0 or height <= 0 { return 0 }
+  (@weight * (width * height)).ceil_div(@rect.width * @rect.height)
+}
+
+// Returns what an overlay at `rect` costs for each tick of this region.
 pub fn Region.cost_per_tick(self, rect: Rect) -> Int {
+  claim result == @hidden_weight(rect)
   claim 0 <= result <= @weight
   claim (result > 0) == (@weight > 0 and @rect.overlaps(rect))
 
