@@ -41,6 +41,8 @@ pub data Plan {
 // Takes the overlays in priority order, and gives each the cheapest path that stays clear of those
 // before it.
 pub fn plan(timeline: Timeline, overlays: [Overlay], move_costs: MoveCosts) -> Plan fails NoRoom {
+  spec job = rules.Job { timeline, overlays, move_costs }
+
   // Each overlay is shown for all of its time, in permitted positions that it holds for long
   // enough. A still one never moves.
   claim if succeeds { result.tracks.size == overlays.size }
@@ -50,6 +52,11 @@ pub fn plan(timeline: Timeline, overlays: [Overlay], move_costs: MoveCosts) -> P
 
   // No two overlays ever overlap.
   claim if succeeds { rules.all_stay_apart(result.tracks) }
+
+  // Each overlay takes the cheapest path that those before it leave open.
+  claim if succeeds {
+    every i in 0..overlays.size { job.is_cheapest(result.tracks, i) }
+  }
 
   // `covered` has just the ticks at which an overlay is over something important.
   claim if succeeds {

@@ -47,6 +47,22 @@ pub spec fn score_of(
   }
 }
 
+// The track is a path with its true cost, and no other path scores less.
+pub spec fn is_best(
+  overlay: Overlay,
+  track: Track,
+  regions: [Region],
+  obstacles: [Obstacle],
+  prices: MovePrices,
+) -> Bool {
+  score = score_of(overlay, track.placements, regions, obstacles, prices)
+  rules.is_path(overlay, track) and track.cost == score.cost and every rival: Track {
+    if rules.is_path(overlay, rival) {
+      score.is_at_most(score_of(overlay, rival.placements, regions, obstacles, prices))
+    }
+  }
+}
+
 // Returns the cheapest track that avoids the obstacles. If none does, it returns one that overlaps
 // them for the least time.
 pub fn best_track(
@@ -55,14 +71,7 @@ pub fn best_track(
   obstacles: [Obstacle],
   prices: MovePrices,
 ) -> Track {
-  claim rules.is_path(overlay, result)
-  claim result.cost == score_of(overlay, result.placements, regions, obstacles, prices).cost
-  claim every rival: Track {
-    if rules.is_path(overlay, rival) {
-      score_of(overlay, result.placements, regions, obstacles, prices)
-        .is_at_most(score_of(overlay, rival.placements, regions, obstacles, prices))
-    }
-  }
+  claim is_best(overlay, result, regions, obstacles, prices)
 
   if overlay.during.length() == 0 { return Track { placements: [], cost: 0 } }
 

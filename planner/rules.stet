@@ -3,7 +3,7 @@
 import ./geometry { Rect, Span, Tick }
 import ./moves { MoveCosts }
 import ./overlay { Overlay, Placement, Track }
-import ./timeline { Region }
+import ./timeline { Region, Timeline }
 
 // The placements follow each other with no gaps, from the overlay's start to its end.
 pub spec fn is_shown_throughout(overlay: Overlay, track: Track) -> Bool {
@@ -85,6 +85,43 @@ pub spec fn stay_apart(first: Track, second: Track) -> Bool {
 pub spec fn all_stay_apart(tracks: [Track]) -> Bool {
   every i in 0..tracks.size {
     every j in 0..tracks.size { i == j or stay_apart(tracks[i], tracks[j]) }
+  }
+}
+
+// What `plan` was asked for.
+pub spec data Job { timeline: Timeline, overlays: List<Overlay>, move_costs: MoveCosts }
+
+// A higher priority goes first, and equals go in the order that they're listed.
+pub spec fn goes_before(overlays: [Overlay], first: Int, second: Int) -> Bool {
+  0 <= first < overlays.size
+    and 0 <= second < overlays.size
+    and (overlays[first].priority > overlays[second].priority
+      or (overlays[first].priority == overlays[second].priority and first < second))
+}
+
+pub spec fn Job.cost(self, overlay: Overlay, path: Track) -> Int {
+  cost_of(overlay, path.placements, @timeline.regions, @timeline.scene_changes, @move_costs)
+}
+
+// The overlay at `index` could take this path, given the tracks of those that go before it.
+pub spec fn Job.is_open(self, tracks: [Track], index: Int, path: Track) -> Bool {
+  0 <= index < @overlays.size
+    and is_path(@overlays[index], path)
+    and every other in 0..tracks.size {
+      if goes_before(@overlays, other, index) { stay_apart(path, tracks[other]) }
+    }
+}
+
+// The track at `index` is an open path, and reports its true cost. No other open path is cheaper,
+// and none that's as cheap moves less.
+pub spec fn Job.is_cheapest(self, tracks: [Track], index: Int) -> Bool {
+  if not (0 <= index < tracks.size == @overlays.size) { return false }
+  (overlay, track) = (@overlays[index], tracks[index])
+  @is_open(tracks, index, track) and track.cost == @cost(overlay, track) and every rival: Track {
+    if @is_open(tracks, index, rival) {
+      track.cost < @cost(overlay, rival)
+        or (track.cost == @cost(overlay, rival) and track.placements.size <= rival.placements.size)
+    }
   }
 }
 

@@ -10,6 +10,7 @@ data Group { start: Tick, end: Tick, members: List<Size> }
 pub type SpanIndex { pub readonly spans: List<Span>, groups: List<Group> }
   claim every group in @groups { is_sound(group, @spans) }
   claim every index in 0..@spans.size { is_grouped(index, @groups) }
+  claim every index: Size { times_grouped(index, @groups) <= 1 }
 
 spec fn is_sound(group: Group, spans: [Span]) -> Bool {
   every index in group.members {
@@ -23,13 +24,19 @@ spec fn is_grouped(index: Int, groups: [Group]) -> Bool {
   }
 }
 
+spec fn times_grouped(index: Size, groups: [Group]) -> Int {
+  groups.sum(group => group.members.count_of(index))
+}
+
 pub fn SpanIndex.new(take spans: List<Span>) -> SpanIndex {
   claim result.spans == old spans
 
   var order = List.filled_by(spans.size, index => Size(index)), groups = List<Group>()
+  prove every index: Size { order.count_of(index) <= 1 }
   order.sort_by_int(index => spans[index].start)
   for at, index in order {
     invariant every done in order[..at] { is_grouped(done, groups) }
+    invariant every each: Size { times_grouped(each, groups) == order[..at].count_of(each) }
 
     span = spans[index]
     if edit groups.last() is some(group) and group.members.size < group_size {
@@ -44,15 +51,18 @@ pub fn SpanIndex.new(take spans: List<Span>) -> SpanIndex {
   SpanIndex { spans, groups }
 }
 
-// Returns the index of each span that overlaps this one.
+// Returns the index of each span that overlaps this one, once.
 pub fn SpanIndex.overlapping(self, span: Span) -> List<Size> {
   claim every index in result { index < @spans.size and @spans[index].overlaps(span) }
   claim every index in 0..@spans.size {
     if @spans[index].overlaps(span) { result.has(index) }
   }
 
+  claim every index: Size { result.count_of(index) <= 1 }
+
   var found = List<Size>()
   for at, group in @groups {
+    invariant every index: Size { found.count_of(index) <= times_grouped(index, @groups[..at]) }
     invariant every done in @groups[..at] {
       every index in done.members {
         if @spans[index].overlaps(span) { found.has(index) }

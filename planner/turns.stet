@@ -1,12 +1,14 @@
 // Gives each overlay its turn to be placed, in priority order.
 
-import ./geometry { Span, Tick }
+part proofs/turns
+
+import ./geometry { Rect, Span, Tick }
 import ./moves { MoveCosts, MovePrices }
-import ./overlay { Overlay, Track }
+import ./overlay { Overlay, Placement, Track }
 import ./placing { Obstacle }
-import ./rules
+import ./rules { Job, goes_before }
 import ./span_index { SpanIndex }
-import ./timeline { Timeline }
+import ./timeline { Region, Timeline }
 
 // Every path that an overlay may take runs into one that was placed before it. The path that does
 // so for the least time meets `blocker` at the tick `at`. Both overlays are given by index and by
@@ -26,12 +28,17 @@ pub fn place_all(
   overlays: [Overlay],
   move_costs: MoveCosts,
 ) -> List<Track> {
+  spec job = Job { timeline, overlays, move_costs }
+  proved require region_times.spans == timeline.regions.map(region => region.during)
   claim if succeeds { result.size == overlays.size }
   claim if succeeds {
     every i in 0..overlays.size { rules.keeps_own_rules(overlays[i], result[i]) }
   }
 
   claim if succeeds { rules.all_stay_apart(result) }
+  claim if succeeds {
+    every i in 0..overlays.size { job.is_cheapest(result, i) }
+  }
 
   prices = MovePrices.new(move_costs, timeline.scene_changes)
   overlay_times = SpanIndex.new(overlays.map(overlay => overlay.during))
@@ -42,10 +49,14 @@ pub fn place_all(
     invariant every i in order[..turn] { rules.keeps_own_rules(overlays[i], tracks[i]) }
     invariant are_within(tracks, overlay_times.spans)
     invariant rules.all_stay_apart(tracks)
+    invariant every i in order[..turn] { job.is_cheapest(tracks, i) }
+    invariant every i in order[turn..] { tracks[i].placements.size == 0 }
 
     overlay = overlays[index]
-    regions = region_times.overlapping(overlay.during).map(at => timeline.regions[at])
+    regions = regions_during(overlay.during, region_times, timeline.regions)
     obstacles = obstacles_during(overlay.during, overlay_times, tracks)
+    prove has_turn(job, tracks, index) by { turn_has_come(job, tracks, order, turn) }
+    prove are_obstacles_of(job, tracks, index, obstacles)
     track = placing.best_track(overlay, regions, obstacles, prices)
     if placing.find_collision(track, obstacles) is some(collision) {
       fail NoRoom {
@@ -57,6 +68,11 @@ pub fn place_all(
       }
     }
 
+    proof track_is_cheapest(job, tracks, index, regions, obstacles, prices, track)
+    prove every i in order[..turn] { job.is_cheapest(tracks.with_item_at(index, track), i) } by {
+      later_track_changes_nothing(job, tracks, i, index, track)
+    }
+
     tracks[index] = track
   }
 
@@ -66,10 +82,28 @@ pub fn place_all(
 fn priority_order(overlays: [Overlay]) -> List<Size> {
   claim every i in 0..overlays.size { result.has(i) }
   claim every i in result { i < overlays.size }
+  claim is_in_turn(overlays, result)
 
   var order = List.filled_by(overlays.size, index => Size(index))
   order.sort_with((a, b) => overlays[a].priority > overlays[b].priority)
   order
+}
+
+fn regions_during(span: Span, region_times: SpanIndex, regions: [Region]) -> List<Region> {
+  proved require region_times.spans == regions.map(region => region.during)
+  claim cost_the_same(result, regions, span)
+
+  nearby = region_times.overlapping(span)
+  found = nearby.map(at => regions[at])
+  prove every rect: Rect {
+    every tick in span.start..span.end {
+      rules.covering_at(found, rect, tick) == rules.covering_at(regions, rect, tick)
+    }
+  } by {
+    other_regions_cost_nothing(regions, nearby, found, rect, tick)
+  }
+
+  found
 }
 
 // An overlay that isn't placed yet has an empty track.
@@ -79,6 +113,10 @@ fn obstacles_during(span: Span, overlay_times: SpanIndex, tracks: [Track]) -> Li
     every placement in tracks[i].placements {
       if placement.during.overlaps(span) { result.has(Obstacle { overlay: i, placement }) }
     }
+  }
+
+  claim every each in result {
+    each.overlay < tracks.size and tracks[each.overlay].placements.has(each.placement)
   }
 
   overlay_times.overlapping(span).flat_map(overlay => {

@@ -1,0 +1,210 @@
+// Why the best track among what shares an overlay's time is the cheapest in the whole job.
+
+part of turns
+
+spec fn is_in_turn(overlays: [Overlay], order: [Size]) -> Bool {
+  every j in 0..order.size {
+    every i in 0..j { goes_before(overlays, order[i], order[j]) }
+  }
+}
+
+// Just the overlays that go before this one have been placed.
+spec fn has_turn(job: Job, tracks: [Track], index: Int) -> Bool {
+  0 <= index < tracks.size == job.overlays.size and every other in 0..tracks.size {
+    if goes_before(job.overlays, other, index) {
+      job.is_cheapest(tracks, other)
+    } else {
+      tracks[other].placements.size == 0
+    }
+  }
+}
+
+spec fn are_obstacles_of(job: Job, tracks: [Track], index: Int, obstacles: [Obstacle]) -> Bool {
+  0 <= index < tracks.size == job.overlays.size
+    and (every each in obstacles {
+      goes_before(job.overlays, each.overlay, index)
+        and tracks[each.overlay].placements.has(each.placement)
+    })
+    and every other in 0..tracks.size {
+      every placement in tracks[other].placements {
+        if placement.during.overlaps(job.overlays[index].during) {
+          any each in obstacles { each.placement == placement }
+        }
+      }
+    }
+}
+
+spec fn cost_the_same(nearby: [Region], all: [Region], span: Span) -> Bool {
+  every rect: Rect {
+    every tick in span.start..span.end {
+      rules.covering_at(nearby, rect, tick) == rules.covering_at(all, rect, tick)
+    }
+  }
+}
+
+// These are all that the search needs to know of the timeline, to place this overlay.
+spec fn is_view_of(job: Job, overlay: Overlay, regions: [Region], prices: MovePrices) -> Bool {
+  cost_the_same(regions, job.timeline.regions, overlay.during) and every tick: Tick {
+    prices.cost_at(tick) == job.move_costs.at(job.timeline.scene_changes, tick)
+  }
+}
+
+spec fn misses_all(placements: [Placement], obstacles: [Obstacle]) -> Bool {
+  every obstacle in obstacles {
+    every placement in placements { not rules.collide(placement, obstacle.placement) }
+  }
+}
+
+proof fn turn_has_come(job: Job, tracks: [Track], order: [Size], turn: Int) {
+  require 0 <= turn < order.size, tracks.size == job.overlays.size, is_in_turn(job.overlays, order)
+  require every i in 0..tracks.size { order.has(i) }, every i in order { i < tracks.size }
+  require every i in order[..turn] { job.is_cheapest(tracks, i) }
+  require every i in order[turn..] { tracks[i].placements.size == 0 }
+  claim has_turn(job, tracks, order[turn])
+}
+
+proof fn sum_of_picked(terms: [Int], picked: [Size]) {
+  require every i in picked { i < terms.size and picked.count_of(i) <= 1 }
+  require every i in 0..terms.size { terms[i] == 0 or picked.has(i) }
+  claim picked.sum(i => terms[i]) == terms.sum()
+  decreases picked.size
+
+  if picked.size > 0 {
+    (rest, last) = (picked[..picked.size - 1], picked[picked.size - 1])
+    others = terms.with_item_at(last, 0)
+    prove not rest.has(last)
+    sum_of_picked(others, rest)
+    sum_same(rest, i => terms[i], i => others[i])
+  }
+}
+
+proof fn other_regions_cost_nothing(
+  all: [Region],
+  picked: [Size],
+  nearby: [Region],
+  rect: Rect,
+  tick: Int,
+) {
+  require every i in picked { i < all.size and picked.count_of(i) <= 1 }
+  require every i in 0..all.size {
+    if all[i].during.start <= tick < all[i].during.end { picked.has(i) }
+  }
+
+  require nearby == picked.map(i => all[i])
+  claim rules.covering_at(nearby, rect, tick) == rules.covering_at(all, rect, tick)
+
+  terms = all.map(region => if region.during.start <= tick < region.during.end {
+    region.hidden_weight(rect)
+  } else {
+    0
+  })
+
+  sum_of_picked(terms, picked)
+}
+
+proof fn costs_agree(
+  job: Job,
+  overlay: Overlay,
+  regions: [Region],
+  prices: MovePrices,
+  path: Track,
+) {
+  require is_view_of(job, overlay, regions, prices), rules.is_path(overlay, path)
+  claim job.cost(overlay, path)
+    == rules.cost_of(overlay, path.placements, regions, prices.scene_changes, prices.costs)
+
+  prove every each in path.placements {
+    rules.covering(regions, each.rect, each.during.start, each.during.end)
+      == rules.covering(job.timeline.regions, each.rect, each.during.start, each.during.end)
+  }
+}
+
+proof fn missing_all_takes_no_time(placements: [Placement], obstacles: [Obstacle]) {
+  spec time = placements.sum(
+    each => placing.time_blocked(obstacles, each.rect, each.during.start, each.during.end)
+  )
+  claim time >= 0 and (time == 0) == misses_all(placements, obstacles)
+
+  prove every each in placements {
+    (placing.time_blocked(obstacles, each.rect, each.during.start, each.during.end) == 0)
+      == every obstacle in obstacles { not rules.collide(each, obstacle.placement) }
+  } by {
+    placement_misses_all(each, obstacles)
+  }
+}
+
+proof fn placement_misses_all(placement: Placement, obstacles: [Obstacle]) {
+  spec (start, end) = (placement.during.start, placement.during.end)
+  claim (placing.time_blocked(obstacles, placement.rect, start, end) == 0)
+    == every obstacle in obstacles { not rules.collide(placement, obstacle.placement) }
+
+  if obstacles.first_where(each => rules.collide(placement, each.placement)) is some(hit) {
+    tick = max(start, hit.placement.during.start)
+    prove range_list(start, end)[tick - start] == tick
+      and placing.is_blocked(obstacles, placement.rect, tick)
+  } else {
+    prove every tick in start..end { not placing.is_blocked(obstacles, placement.rect, tick) }
+  }
+}
+
+proof fn open_paths_miss_all(
+  job: Job,
+  tracks: [Track],
+  index: Int,
+  obstacles: [Obstacle],
+  path: Track,
+) {
+  require are_obstacles_of(job, tracks, index, obstacles), rules.is_path(job.overlays[index], path)
+  claim job.is_open(tracks, index, path) == misses_all(path.placements, obstacles)
+}
+
+proof fn track_is_cheapest(
+  job: Job,
+  tracks: [Track],
+  index: Int,
+  regions: [Region],
+  obstacles: [Obstacle],
+  prices: MovePrices,
+  track: Track,
+) {
+  require are_obstacles_of(job, tracks, index, obstacles)
+
+  spec overlay = job.overlays[index]
+
+  require is_view_of(job, overlay, regions, prices), misses_all(track.placements, obstacles)
+  require placing.is_best(overlay, track, regions, obstacles, prices)
+
+  claim job.is_cheapest(tracks.with_item_at(index, track), index)
+
+  placed = tracks.with_item_at(index, track)
+  open_paths_miss_all(job, tracks, index, obstacles, track)
+  missing_all_takes_no_time(track.placements, obstacles)
+  costs_agree(job, overlay, regions, prices, track)
+  prove every rival: Track {
+    if job.is_open(placed, index, rival) {
+      track.cost < job.cost(overlay, rival)
+        or (track.cost == job.cost(overlay, rival)
+          and track.placements.size <= rival.placements.size)
+    }
+  } by {
+    prove job.is_open(tracks, index, rival)
+    open_paths_miss_all(job, tracks, index, obstacles, rival)
+    missing_all_takes_no_time(rival.placements, obstacles)
+    costs_agree(job, overlay, regions, prices, rival)
+  }
+}
+
+proof fn later_track_changes_nothing(
+  job: Job,
+  tracks: [Track],
+  index: Int,
+  later: Int,
+  track: Track,
+) {
+  require job.is_cheapest(tracks, index), goes_before(job.overlays, index, later)
+  claim job.is_cheapest(tracks.with_item_at(later, track), index)
+
+  prove every path: Track {
+    job.is_open(tracks.with_item_at(later, track), index, path) == job.is_open(tracks, index, path)
+  }
+}
