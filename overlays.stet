@@ -58,6 +58,10 @@ pub fn plan(timeline: Timeline, overlays: [Overlay], move_costs: MoveCosts) -> P
     every i in 0..overlays.size { job.is_cheapest(result.tracks, i) }
   }
 
+  // One is only refused if they leave it no path, and never if it has a position to itself.
+  claim if fails NoRoom(refusal) { turns.is_justified(refusal, job) }
+  claim if every i in 0..overlays.size { rules.has_own_place(overlays, i) } { succeeds }
+
   // `covered` has just the ticks at which an overlay is over something important.
   claim if succeeds {
     every tick: Tick {

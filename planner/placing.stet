@@ -148,10 +148,21 @@ fn blocked_spans(rect: Rect, obstacles: [Obstacle]) -> List<Span> {
   spans.union(blocked)
 }
 
+pub spec fn runs_into(track: Track, other: Placement, tick: Int) -> Bool {
+  other.during.has(tick)
+    and any each in track.placements { each.during.has(tick) and other.rect.overlaps(each.rect) }
+}
+
 // Returns a collision between the track and an obstacle, if there is one.
 pub fn find_collision(track: Track, obstacles: [Obstacle]) -> Collision? {
   claim (result is none) == every obstacle in obstacles {
     every placement in track.placements { not rules.collide(placement, obstacle.placement) }
+  }
+
+  claim if result is some(collision) {
+    any obstacle in obstacles {
+      obstacle.overlay == collision.overlay and runs_into(track, obstacle.placement, collision.at)
+    }
   }
 
   for obstacle in obstacles {

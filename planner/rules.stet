@@ -125,6 +125,68 @@ pub spec fn Job.is_cheapest(self, tracks: [Track], index: Int) -> Bool {
   }
 }
 
+// Those that go before the overlay at `index` have their cheapest paths, and leave it none.
+pub spec fn Job.has_no_room(self, tracks: [Track], index: Int) -> Bool {
+  0 <= index < tracks.size == @overlays.size
+    and (every other in 0..tracks.size {
+      if goes_before(@overlays, other, index) { @is_cheapest(tracks, other) }
+    })
+    and every path: Track { not @is_open(tracks, index, path) }
+}
+
+// A path that collides for the least time meets the overlay `blocker` at the tick `at`.
+pub spec fn Job.is_in_the_way(self, tracks: [Track], index: Int, blocker: Int, at: Int) -> Bool {
+  tracks.size == @overlays.size and goes_before(@overlays, blocker, index) and any path: Track {
+    @collides_least(tracks, index, path) and any placement in path.placements {
+      placement.during.start <= at < placement.during.end
+        and is_over(tracks[blocker], placement.rect, at)
+    }
+  }
+}
+
+pub spec fn Job.collides_least(self, tracks: [Track], index: Int, path: Track) -> Bool {
+  0 <= index < @overlays.size and is_path(@overlays[index], path) and every rival: Track {
+    if is_path(@overlays[index], rival) {
+      @time_colliding(tracks, index, path) <= @time_colliding(tracks, index, rival)
+    }
+  }
+}
+
+pub spec fn Job.time_colliding(self, tracks: [Track], index: Int, path: Track) -> Int {
+  path.placements.sum(each => {
+    range_list(each.during.start, each.during.end)
+      .count(tick => @is_taken(tracks, index, each.rect, tick))
+  })
+}
+
+pub spec fn Job.is_taken(self, tracks: [Track], index: Int, rect: Rect, tick: Int) -> Bool {
+  any other in 0..tracks.size {
+    goes_before(@overlays, other, index) and is_over(tracks[other], rect, tick)
+  }
+}
+
+pub spec fn is_over(track: Track, rect: Rect, tick: Int) -> Bool {
+  any each in track.placements {
+    each.during.start <= tick < each.during.end and each.rect.overlaps(rect)
+  }
+}
+
+// No overlay that goes before the one at `index`, and shares its time, is permitted to touch
+// `rect`.
+pub spec fn is_reserved(overlays: [Overlay], index: Int, rect: Rect) -> Bool {
+  every other in 0..overlays.size {
+    if goes_before(overlays, other, index)
+        and overlays[other].during.overlaps(overlays[index].during) {
+      every position in overlays[other].positions { not rect.overlaps(position) }
+    }
+  }
+}
+
+pub spec fn has_own_place(overlays: [Overlay], index: Int) -> Bool {
+  0 <= index < overlays.size
+    and any rect in overlays[index].positions { is_reserved(overlays, index, rect) }
+}
+
 // At this tick, the track is over at least one pixel of a region that has some weight.
 pub spec fn hides(track: Track, region: Region, tick: Int) -> Bool {
   any placement in track.placements { placement_hides(placement, region, tick) }

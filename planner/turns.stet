@@ -5,7 +5,7 @@ part proofs/turns
 import ./geometry { Rect, Span, Tick }
 import ./moves { MoveCosts, MovePrices }
 import ./overlay { Overlay, Placement, Track }
-import ./placing { Obstacle }
+import ./placing { Collision, Obstacle }
 import ./rules { Job, goes_before }
 import ./span_index { SpanIndex }
 import ./timeline { Region, Timeline }
@@ -19,6 +19,16 @@ NoRoom is Shown {
   fn text(self) -> Text {
     "there's no room for \"{@name}\": \"{@blocker_name}\" is in its way at tick {@at}"
   }
+}
+
+// All that the refusal says is true.
+pub spec fn is_justified(refusal: NoRoom, job: Job) -> Bool {
+  job.overlays.get(refusal.overlay)?.name == refusal.name
+    and job.overlays.get(refusal.blocker)?.name == refusal.blocker_name
+    and any tracks: List<Track> {
+      job.has_no_room(tracks, refusal.overlay)
+        and job.is_in_the_way(tracks, refusal.overlay, refusal.blocker, refusal.at)
+    }
 }
 
 // Returns a track for each overlay. `region_times` is an index of the timeline's regions.
@@ -40,6 +50,10 @@ pub fn place_all(
     every i in 0..overlays.size { job.is_cheapest(result, i) }
   }
 
+  claim if fails NoRoom(refusal) {
+    is_justified(refusal, job) and not rules.has_own_place(overlays, refusal.overlay)
+  }
+
   prices = MovePrices.new(move_costs, timeline.scene_changes)
   overlay_times = SpanIndex.new(overlays.map(overlay => overlay.during))
   var tracks = List.filled(overlays.size, Track { placements: [], cost: 0 })
@@ -59,6 +73,8 @@ pub fn place_all(
     prove are_obstacles_of(job, tracks, index, obstacles)
     track = placing.best_track(overlay, regions, obstacles, prices)
     if placing.find_collision(track, obstacles) is some(collision) {
+      proof refusal_is_right(job, tracks, index, regions, obstacles, prices, track, collision)
+      proof own_place_is_room(job, tracks, index)
       fail NoRoom {
         overlay: index,
         name: overlay.name,

@@ -208,3 +208,89 @@ proof fn later_track_changes_nothing(
     job.is_open(tracks.with_item_at(later, track), index, path) == job.is_open(tracks, index, path)
   }
 }
+
+proof fn collision_times_agree(
+  job: Job,
+  tracks: [Track],
+  index: Int,
+  obstacles: [Obstacle],
+  path: Track,
+) {
+  require are_obstacles_of(job, tracks, index, obstacles), rules.is_path(job.overlays[index], path)
+  require has_turn(job, tracks, index)
+  claim job.time_colliding(tracks, index, path) == path.placements.sum(
+    each => placing.time_blocked(obstacles, each.rect, each.during.start, each.during.end)
+  )
+
+  prove every each in path.placements {
+    every tick in each.during.start..each.during.end {
+      job.is_taken(tracks, index, each.rect, tick) == placing.is_blocked(obstacles, each.rect, tick)
+    }
+  }
+}
+
+proof fn refusal_is_right(
+  job: Job,
+  tracks: [Track],
+  index: Int,
+  regions: [Region],
+  obstacles: [Obstacle],
+  prices: MovePrices,
+  track: Track,
+  collision: Collision,
+) {
+  require has_turn(job, tracks, index), are_obstacles_of(job, tracks, index, obstacles)
+
+  spec overlay = job.overlays[index]
+
+  require placing.is_best(overlay, track, regions, obstacles, prices),
+    not misses_all(track.placements, obstacles)
+  require any each in obstacles {
+    each.overlay == collision.overlay and placing.runs_into(track, each.placement, collision.at)
+  }
+
+  claim job.has_no_room(tracks, index)
+  claim job.is_in_the_way(tracks, index, collision.overlay, collision.at)
+
+  missing_all_takes_no_time(track.placements, obstacles)
+  prove every path: Track {
+    if rules.is_path(overlay, path) { not job.is_open(tracks, index, path) }
+  } by {
+    open_paths_miss_all(job, tracks, index, obstacles, path)
+    missing_all_takes_no_time(path.placements, obstacles)
+  }
+
+  collision_times_agree(job, tracks, index, obstacles, track)
+  prove every rival: Track {
+    if rules.is_path(overlay, rival) {
+      job.time_colliding(tracks, index, track) <= job.time_colliding(tracks, index, rival)
+    }
+  } by {
+    collision_times_agree(job, tracks, index, obstacles, rival)
+  }
+
+  prove job.collides_least(tracks, index, track)
+}
+
+// Keeping still in a position of its own would be an open path.
+proof fn own_place_is_room(job: Job, tracks: [Track], index: Int) {
+  require job.has_no_room(tracks, index)
+  claim not rules.has_own_place(job.overlays, index)
+
+  overlay = job.overlays[index]
+  if overlay.positions.find_where(rect => rules.is_reserved(job.overlays, index, rect))
+      is some(at) {
+    placement = Placement {
+      during: overlay.during,
+      rect: overlay.positions[at],
+      position: Size(at),
+    }
+
+    still = Track {
+      placements: if overlay.during.length() == 0 { [] } else { [placement] },
+      cost: 0,
+    }
+
+    prove job.is_open(tracks, index, still)
+  }
+}
