@@ -71,6 +71,12 @@ pub fn plan(timeline: Timeline, overlays: [Overlay], move_costs: MoveCosts) -> P
   }
 
   claim if succeeds { rules.is_in_order_with_gaps(result.covered) }
+
+  // `covers` says just which overlay is over which region then.
+  claim if succeeds {
+    coverage.are_exact(result.covers, result.tracks, timeline.regions)
+  }
+
   claim terminates
 
   region_times = SpanIndex.new(timeline.regions.map(region => region.during))
