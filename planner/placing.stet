@@ -11,7 +11,7 @@ import ./score { Rate }
 import ./search
 import ./spans
 import ./tariff { Charge, Tariff, charged_at }
-import ./timeline { Region }
+import ./timeline { Region, max_regions }
 import ./total { Total }
 
 // A placement of an earlier overlay, with that overlay's index.
@@ -71,6 +71,7 @@ pub fn best_track(
   obstacles: [Obstacle],
   prices: MovePrices,
 ) -> Track {
+  proved require regions.size <= max_regions
   claim is_best(overlay, result, regions, obstacles, prices)
 
   if overlay.during.length() == 0 { return Track { placements: [], cost: 0 } }
@@ -99,10 +100,13 @@ pub fn best_track(
 }
 
 fn tariff_at(rect: Rect, regions: [Region], obstacles: [Obstacle]) -> Tariff {
+  proved require regions.size <= max_regions
+  claim never panics
   claim is_tariff_of(result, rect, regions, obstacles)
 
   var charges = List<Charge>()
   for at, region in regions {
+    invariant charges.sum(charge => charge.rate.cost) <= at << 32
     invariant every tick: Tick {
       charged_at(charges, tick) == Total { cost: rules.covering_at(regions[..at], rect, tick) }
     }
@@ -115,6 +119,7 @@ fn tariff_at(rect: Rect, regions: [Region], obstacles: [Obstacle]) -> Tariff {
 
   blocked = blocked_spans(rect, obstacles)
   for at, during in blocked {
+    invariant charges.sum(charge => charge.rate.cost) <= regions.size << 32
     invariant every tick: Tick {
       charged_at(charges, tick) == Total {
         collisions: Int(rules.includes(blocked[..at], tick)),

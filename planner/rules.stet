@@ -45,6 +45,8 @@ pub spec fn is_path(overlay: Overlay, track: Track) -> Bool {
 
 // What it costs to fill `rect` for one tick.
 pub spec fn covering_at(regions: [Region], rect: Rect, tick: Int) -> Int {
+  claim 0 <= result <= regions.size << 32
+
   regions.sum(region => if region.during.start <= tick < region.during.end {
     region.hidden_weight(rect)
   } else {

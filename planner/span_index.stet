@@ -10,6 +10,7 @@ data Group { start: Tick, end: Tick, members: List<Size> }
 pub type SpanIndex { pub readonly spans: List<Span>, groups: List<Group> }
   claim every group in @groups { is_sound(group, @spans) }
   claim every index in 0..@spans.size { is_grouped(index, @groups) }
+  claim @groups.sum(group => group.members.size) == @spans.size
   claim every index: Size { times_grouped(index, @groups) <= 1 }
 
 spec fn is_sound(group: Group, spans: [Span]) -> Bool {
@@ -35,6 +36,7 @@ pub fn SpanIndex.new(take spans: List<Span>) -> SpanIndex {
   prove every index: Size { order.count_of(index) <= 1 }
   order.sort_by_int(index => spans[index].start)
   for at, index in order {
+    invariant groups.sum(group => group.members.size) == at
     invariant every done in order[..at] { is_grouped(done, groups) }
     invariant every each: Size { times_grouped(each, groups) == order[..at].count_of(each) }
 
@@ -60,8 +62,11 @@ pub fn SpanIndex.overlapping(self, span: Span) -> List<Size> {
 
   claim every index: Size { result.count_of(index) <= 1 }
 
+  claim result.size <= @spans.size
+
   var found = List<Size>()
   for at, group in @groups {
+    invariant found.size <= @groups[..at].sum(each => each.members.size)
     invariant every index: Size { found.count_of(index) <= times_grouped(index, @groups[..at]) }
     invariant every done in @groups[..at] {
       every index in done.members {

@@ -7,8 +7,12 @@ pub type Weight = Int where 0 <= it <= 1 << 32
 // Something that shouldn't be covered. `weight` is what hiding all of it for one tick costs.
 pub data Region { rect: Rect, during: Span, weight: Weight = 100 }
 
+// With many more of the heaviest regions, the search's rates could overflow an Int.
+pub const max_regions = 500_000_000
+
 // Neither list has to be in order.
 pub data Timeline { regions: List<Region> = [], scene_changes: List<Tick> = [] }
+  where regions.size <= max_regions
 
 // The share of the weight that `rect` hides, rounded up so that hiding a sliver is never free.
 pub spec fn Region.hidden_weight(self, rect: Rect) -> Int {
@@ -24,6 +28,7 @@ pub spec fn Region.hidden_weight(self, rect: Rect) -> Int {
 
 // Returns what an overlay at `rect` costs for each tick of this region.
 pub fn Region.cost_per_tick(self, rect: Rect) -> Int {
+  claim never panics
   claim result == @hidden_weight(rect)
   claim 0 <= result <= @weight
   claim (result > 0) == (@weight > 0 and @rect.overlaps(rect))

@@ -107,6 +107,7 @@ fn priority_order(overlays: [Overlay]) -> List<Size> {
 
 fn regions_during(span: Span, region_times: SpanIndex, regions: [Region]) -> List<Region> {
   proved require region_times.spans == regions.map(region => region.during)
+  claim result.size <= regions.size
   claim cost_the_same(result, regions, span)
 
   nearby = region_times.overlapping(span)

@@ -16,6 +16,12 @@ spec fn sum_of(changes: [Change]) -> Total {
   }
 }
 
+spec fn size_of(change: Change) -> Int {
+  claim result >= 0
+
+  change.by.collisions.abs() + change.by.cost.abs()
+}
+
 // The time of the last change that the meter has passed.
 spec fn Meter.reached(self, tariff: Tariff) -> Int {
   if 0 < @passed <= tariff.changes.size { tariff.changes[@passed - 1].at } else { first_tick }
@@ -67,4 +73,20 @@ proof fn reads_until_next_change(meter: Meter, tariff: Tariff) {
   prove every tick in from..=to { meter.total.exact_at(tick) == tariff.total_before(tick) } by {
     steady_rate_makes_a_line(tariff, meter.total, from, tick)
   }
+}
+
+proof fn total_is_small(meter: Meter, tariff: Tariff) {
+  require meter.has_added(tariff)
+  claim is_small(meter.total)
+
+  if meter.passed > 0 {
+    rate_between_changes(tariff.changes, meter.passed, meter.reached(tariff))
+  }
+}
+
+proof fn change_is_small(meter: Meter, tariff: Tariff) {
+  require meter.has_added(tariff), meter.passed < tariff.changes.size
+  claim is_in_range(meter.total.rate.exact().plus(tariff.changes[meter.passed].by.exact()))
+
+  rate_between_changes(tariff.changes, meter.passed + 1, meter.due(tariff))
 }
