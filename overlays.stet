@@ -78,6 +78,7 @@ pub fn plan(timeline: Timeline, overlays: [Overlay], move_costs: MoveCosts) -> P
   }
 
   claim terminates
+  claim never panics
 
   region_times = SpanIndex.new(timeline.regions.map(region => region.during))
   tracks = turns.place_all(timeline, region_times, overlays, move_costs)

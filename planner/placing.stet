@@ -5,13 +5,13 @@ part proofs/placing
 import ./geometry { Rect, Span, Tick }
 import ./moves { MovePrices }
 import ./overlay { Overlay, Placement, Track }
-import ./problem { Hold, Problem, no_path_beats_best }
+import ./problem { Hold, Problem, follows, no_path_beats_best }
 import ./rules
 import ./score { Rate }
 import ./search
 import ./spans
 import ./tariff { Charge, Tariff, charged_at }
-import ./timeline { Region, max_regions }
+import ./timeline { Region, max_regions, weight_changed_by }
 import ./total { Total }
 
 // A placement of an earlier overlay, with that overlay's index.
@@ -72,12 +72,24 @@ pub fn best_track(
   prices: MovePrices,
 ) -> Track {
   proved require regions.size <= max_regions
+  claim never panics
   claim is_best(overlay, result, regions, obstacles, prices)
 
   if overlay.during.length() == 0 { return Track { placements: [], cost: 0 } }
 
   tariffs = overlay.positions.map(rect => tariff_at(rect, regions, obstacles))
-  problem = Problem { during: overlay.during, min_hold: overlay.shortest_hold(), tariffs, prices }
+  problem = Problem {
+    during: overlay.during,
+    min_hold: overlay.shortest_hold(),
+    tariffs,
+    prices,
+    regions: proof_only(regions),
+  }
+
+  prove every i in 0..tariffs.size { follows(tariffs[i], regions) } by {
+    tariff_follows_regions(tariffs[i], overlay.positions[i], regions, obstacles)
+  }
+
   route = search.best_route(problem)
   placements = route.holds.map(hold => Placement {
     during: hold.during,

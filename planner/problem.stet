@@ -1,13 +1,37 @@
 // What the search has to find, and how it could be found one tick at a time.
 
-import ./geometry { Span }
+import ./geometry { Span, Tick }
 import ./moves { MovePrices }
 import ./tariff { Tariff }
+import ./timeline { Region, max_regions, weight_changed_by }
 import ./total { Total, lower }
 
-// There's a tariff for each position.
-pub data Problem { during: Span, min_hold: Int, tariffs: [Tariff], prices: read MovePrices }
-  where 1 <= min_hold <= during.length(), tariffs.size > 0
+// There's a tariff for each position. `regions` are what they charge for.
+pub data Problem {
+  during: Span,
+  min_hold: Int,
+  tariffs: [Tariff],
+  prices: read MovePrices,
+  regions: ProofOnly<List<Region>> = proof_only([]),
+} where 1 <= min_hold <= during.length(), tariffs.size > 0
+
+// No rate changes by more than the weight of the regions that come and go. That keeps the search
+// from overflowing.
+pub spec fn Problem.is_steady(self) -> Bool {
+  @regions.size <= max_regions and every tariff in @tariffs { follows(tariff, @regions) }
+}
+
+pub spec fn follows(tariff: Tariff, regions: [Region]) -> Bool {
+  (every tick: Tick {
+    tariff.rate_at(tick).cost <= weight_changed_by(regions, tick)
+  })
+    and every early: Tick, late: Tick {
+      if early <= late {
+        (tariff.rate_at(late).cost - tariff.rate_at(early).cost).abs()
+          <= weight_changed_by(regions, late) - weight_changed_by(regions, early)
+      }
+    }
+}
 
 // A stay in one position, which is an index into the overlay's list.
 pub data Hold { position: Size, during: Span }

@@ -1,5 +1,6 @@
 // How good a path is, and how that changes from tick to tick.
 
+import ./geometry { Tick, first_tick, last_tick }
 import ./total { Total }
 
 // Scores are compared field by field, and the lower one is better. A collision is a tick spent over
@@ -26,6 +27,23 @@ pub spec fn Line.exact_at(self, tick: Int) -> Total {
     cost: @base.cost + @rate.cost * tick,
     moves: @base.moves,
   }
+}
+
+// The search's lines stay this small, which leaves room to subtract them and to follow them to any
+// tick.
+pub spec fn Line.is_small_at(self, tick: Int) -> Bool {
+  @exact_at(tick).is_between(-(1 << 123), 5 << 123)
+    and 0 <= @base.moves <= 1 << 62
+    and @rate.exact().is_between(-(3 << 61), 3 << 61)
+}
+
+pub spec fn is_near(a: Rate, b: Rate) -> Bool {
+  a.exact().minus(b.exact()).is_between(-Int.max_value(), Int.max_value())
+}
+
+pub proof fn base_is_small(line: Line, tick: Int) {
+  require first_tick <= tick <= last_tick, line.is_small_at(tick)
+  claim line.base.exact().is_between(-(5 << 122), 13 << 122)
 }
 
 pub fn Score.plus(self, other: Score) -> Score {
@@ -95,17 +113,25 @@ pub fn Line.delayed(self, ticks: Int) -> Line {
 // order that they have now.
 pub fn Line.keeps_order_until(self, other: Line, now: Int, limit: Int) -> Int {
   require now < limit
+  proved require first_tick <= now and limit <= last_tick + 1
+  proved require @is_small_at(now) and other.is_small_at(now) and is_near(@rate, other.rate)
+  claim never panics
   claim now < result <= limit
   claim every tick in now..result {
     @is_at_most(other, tick) == @is_at_most(other, now)
       and other.is_at_most(self, tick) == other.is_at_most(self, now)
   }
 
+  proof base_is_small(self, now)
+  proof base_is_small(other, now)
   @minus(other).keeps_sign_until(now, limit)
 }
 
 fn Line.keeps_sign_until(self, now: Int, limit: Int) -> Int {
   require now < limit
+  proved require first_tick <= now and limit <= last_tick + 1
+  proved require @exact_at(now).is_between(-(6 << 123), 6 << 123)
+  claim never panics
   claim now < result <= limit
   claim every tick in now..result { @exact_at(tick).sign() == @exact_at(now).sign() }
 
@@ -132,6 +158,8 @@ pub spec fn Line.is_at_most(self, other: Line, tick: Int) -> Bool {
 // tick.
 fn ticks_with_same_sign(value: i128, rate: Int, limit: Int) -> Int {
   require limit > 0
+  proved require -(6 << 123) <= value <= 6 << 123 and limit <= (1 << 62) + 1
+  claim never panics
   claim 0 < result <= limit
   claim every ticks in 0..result { is_same_sign(value, value + rate * ticks) }
   claim result == limit or not is_same_sign(value, value + rate * result)

@@ -9,12 +9,13 @@
 // in between, each of those scores is a straight line. So the search works with the lines, and
 // jumps to the next tick at which a rate changes or two lines cross. Its answer is the same.
 
-part proofs/search
+part proofs/search, proofs/overflow
 
-import ./geometry { Span, Tick }
+import ./geometry { Span, Tick, first_tick, last_tick }
 import ./problem { Hold, Problem }
-import ./score { Line, Score }
-import ./tariff { Meter }
+import ./score { Line, Score, base_is_small, is_near }
+import ./tariff { Meter, Tariff, max_rate }
+import ./timeline { weight_changed_by }
 import ./total { Total }
 
 pub data Route { holds: List<Hold>, score: Score }
@@ -37,6 +38,9 @@ fn Step.stop_at(edit self, tick: Int?) {
 }
 
 fn Step.stop_at_crossing(edit self, a: Line, b: Line) {
+  proved require first_tick <= @now < @until <= last_tick + 1
+  proved require a.is_small_at(@now) and b.is_small_at(@now) and is_near(a.rate, b.rate)
+
   @until = a.keeps_order_until(b, @now, @until)
 }
 
@@ -55,6 +59,7 @@ type Candidate {
 
 fn Candidate.new(problem: Problem, position: Size) -> Candidate {
   require position < problem.tariffs.size
+  claim never panics
   claim result.position == position and result.can_read(problem, problem.first_end())
   claim result.is_right_at(problem, problem.first_end() - 1)
 
@@ -70,6 +75,9 @@ fn Candidate.new(problem: Problem, position: Size) -> Candidate {
 fn Candidate.advance(edit self, problem: Problem, arrival: Line?, edit step: Step) -> Best {
   proved require step.is_within(problem) and @can_read(problem, step.now)
   proved require @is_right_at(problem, step.now - 1)
+  proved require problem.is_steady() and can_arrive(problem, arrival, step.now)
+  claim never panics
+  claim is_bounded(problem, result.score, step.now)
   claim step.is_part_of(old step) and @can_read(problem, step.now)
   claim @position == old @position and result.position == @position
   claim every end in step.now..step.until {
@@ -80,6 +88,8 @@ fn Candidate.advance(edit self, problem: Problem, arrival: Line?, edit step: Ste
 
   (now, min_hold) = (step.now, problem.min_hold)
   tariff = problem.tariffs[@position]
+  proof offset_is_small(problem, @position, now - 1)
+  proof offset_is_small(problem, @position, now)
   if @improving.take() is some(offsets) {
     (@since, @offset) = (now - 1 - min_hold, offsets.at(now - 1))
   }
@@ -92,10 +102,14 @@ fn Candidate.advance(edit self, problem: Problem, arrival: Line?, edit step: Ste
 
   if arrival is some(moved) {
     step.stop_at(@at_start.advance(tariff, now - min_hold).map(change => change + min_hold))
+    proof base_is_small(moved, now - min_hold)
     offsets = moved.minus(@at_start.total).delayed(min_hold)
     prove every end in now..step.until {
       if arrives(problem, arrival, end) { is_fresh(problem, @position, offsets, end) }
     }
+
+    prove offsets.is_small_at(now)
+    proof base_is_small(offsets, now)
 
     // The fresh hold wins a tie, so that an overlay doesn't move before it has to.
     if offsets.at(now) > @offset {
@@ -136,18 +150,23 @@ fn Candidate.advance(edit self, problem: Problem, arrival: Line?, edit step: Ste
 // Returns the path with the lowest score. Of paths that tie, it prefers the first position and then
 // the latest start for the last hold, and so on backward.
 pub fn best_route(problem: Problem) -> Route {
+  proved require problem.is_steady()
+  claim never panics
   claim problem.is_path_to(problem.during.end, result.holds)
   claim result.score.exact() == problem.score_of(result.holds)
   claim result.score.exact() == problem.best(problem.during.end)
 
   stages = find_stages(problem)
   prove is_stage_at(stages, stages.size - 1, problem.during.end)
+  proof best_is_small(problem, problem.tariffs.size, problem.during.end)
   score = stages[stages.size - 1].best.score.at(problem.during.end)
   Route { holds: trace_back(problem, stages), score }
 }
 
 // Finds the best complete path for each tick that one can end on.
 fn find_stages(problem: Problem) -> List<Stage> {
+  proved require problem.is_steady()
+  claim never panics
   claim are_right_until(problem, result, problem.during.end + 1)
 
   Problem { during, min_hold, .. } = problem
@@ -155,7 +174,7 @@ fn find_stages(problem: Problem) -> List<Stage> {
   var stages = List<Stage>(), bests = List<Best>(), now = during.start + min_hold
   while now <= during.end {
     invariant problem.first_end() <= now <= during.end + 1
-    invariant are_right_until(problem, stages, now)
+    invariant are_right_until(problem, stages, now) and are_gentle(problem, stages)
     invariant can_all_read(problem, candidates, now)
       and are_all_right_at(problem, candidates, now - 1)
     decreases during.end + 1 - now
@@ -194,6 +213,9 @@ fn find_stages(problem: Problem) -> List<Stage> {
 // Returns the score for the move that begins a fresh hold, or none if no path is complete by then.
 fn arrival_score(problem: Problem, stages: [Stage], edit step: Step) -> Line? {
   proved require step.is_within(problem) and are_right_until(problem, stages, step.now)
+  proved require problem.is_steady() and are_gentle(problem, stages)
+  claim never panics
+  claim can_arrive(problem, result, step.now)
   claim step.is_part_of(old step)
   claim every end in step.now..step.until {
     start = end - problem.min_hold
@@ -206,6 +228,8 @@ fn arrival_score(problem: Problem, stages: [Stage], edit step: Step) -> Line? {
   step.stop_at(stages.get(begun).map(next => next.from + problem.min_hold))
   stage = try stages.get(begun - 1)
   prove every end in step.now..step.until { is_stage_at(stages, begun - 1, end - problem.min_hold) }
+  proof stage_is_bounded(problem, stages, begun - 1, step.now - problem.min_hold)
+  proof base_is_small(stage.best.score, step.now - problem.min_hold)
   stage.best.score.raised(Score { cost: stage.move_cost, moves: 1 })
 }
 
@@ -219,6 +243,9 @@ fn advance_all(
 ) {
   proved require step.is_within(problem) and can_all_read(problem, candidates, step.now)
   proved require are_all_right_at(problem, candidates, step.now - 1)
+  proved require problem.is_steady() and can_arrive(problem, arrival, step.now)
+  claim never panics
+  claim every best in bests { is_bounded(problem, best.score, step.now) }
   claim step.is_part_of(old step) and can_all_read(problem, candidates, step.now)
   claim bests.size == candidates.size
   claim every end in step.now..step.until {
@@ -231,6 +258,7 @@ fn advance_all(
   for at, edit candidate in candidates {
     invariant step.is_part_of(old step) and can_all_read(problem, candidates, step.now)
     invariant bests.size == at
+    invariant every best in bests { is_bounded(problem, best.score, step.now) }
     invariant every i in at..candidates.size { candidates[i].is_right_at(problem, step.now - 1) }
     invariant every i in 0..at {
       bests[i].position == i and every end in step.now..step.until {
@@ -246,7 +274,9 @@ fn advance_all(
 
 // Returns the first of the lowest, and stops the step where another may overtake it.
 fn lowest(bests: [Best], edit step: Step) -> Best {
-  proved require step.now < step.until
+  proved require first_tick <= step.now < step.until <= last_tick + 1 and bests.size > 0
+  proved require every best in bests { can_compare(best.score, step.now) }
+  claim never panics
   claim step.is_part_of(old step) and bests.has(result)
   claim every end in step.now..step.until {
     every other in bests { result.score.is_at_most(other.score, end) }
@@ -268,6 +298,7 @@ fn lowest(bests: [Best], edit step: Step) -> Best {
 
 fn trace_back(problem: Problem, stages: [Stage]) -> List<Hold> {
   proved require are_right_until(problem, stages, problem.during.end + 1)
+  claim never panics
   claim problem.is_path_to(problem.during.end, result)
   claim problem.score_of(result) == problem.best(problem.during.end)
 

@@ -14,6 +14,18 @@ pub const max_regions = 500_000_000
 pub data Timeline { regions: List<Region> = [], scene_changes: List<Tick> = [] }
   where regions.size <= max_regions
 
+// The weight of the regions that have begun by this tick, plus that of the ones that have ended.
+pub spec fn weight_changed_by(regions: [Region], tick: Int) -> Int {
+  opaque
+
+  claim 0 <= result <= regions.size << 33
+
+  regions.sum(region => {
+    (if region.during.start <= tick { region.weight } else { 0 })
+      + (if region.during.end <= tick { region.weight } else { 0 })
+  })
+}
+
 // The share of the weight that `rect` hides, rounded up so that hiding a sliver is never free.
 pub spec fn Region.hidden_weight(self, rect: Rect) -> Int {
   opaque

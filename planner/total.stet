@@ -25,6 +25,10 @@ pub spec fn Total.is_at_most(self, other: Total) -> Bool {
   @moves <= other.moves
 }
 
+pub spec fn Total.is_between(self, low: Int, high: Int) -> Bool {
+  low <= @collisions <= high and low <= @cost <= high
+}
+
 pub spec fn Total.sign(self) -> Int {
   if self == Total {} { 0 } else if @is_at_most(Total {}) { -1 } else { 1 }
 }
