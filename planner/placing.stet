@@ -97,7 +97,6 @@ pub fn best_track(
     position: hold.position,
   })
 
-  prove is_problem_of(problem, overlay, regions, obstacles)
   proof scores_agree(problem, overlay, regions, obstacles, route.holds, placements)
   prove every rival: Track {
     if rules.is_path(overlay, rival) {

@@ -134,7 +134,6 @@ pub proof fn no_path_beats_best(problem: Problem, end: Int, holds: [Hold]) {
 
   (earlier, last) = (holds[..holds.size - 1], holds[holds.size - 1])
   if earlier.size > 0 { no_path_beats_best(problem, last.during.start, earlier) }
-  prove problem.score_of(holds) == problem.score_of(earlier).plus(problem.hold_score(last))
   no_start_beats_offset(problem, last.position, last.during.start, end)
   no_position_beats_best(problem, last.position, problem.tariffs.size, end)
 }

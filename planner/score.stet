@@ -142,11 +142,6 @@ fn Line.keeps_sign_until(self, now: Int, limit: Int) -> Int {
     ticks_with_same_sign(score.cost, @rate.cost, limit - now)
   }
 
-  prove every tick in now..now + ticks { @exact_at(tick).sign() == @exact_at(now).sign() } by {
-    prove @exact_at(tick).collisions == score.collisions + @rate.collisions * (tick - now)
-    prove @exact_at(tick).cost == score.cost + @rate.cost * (tick - now)
-  }
-
   now + ticks
 }
 

@@ -175,6 +175,8 @@ fn find_stages(problem: Problem) -> List<Stage> {
   while now <= during.end {
     invariant problem.first_end() <= now <= during.end + 1
     invariant are_right_until(problem, stages, now) and are_gentle(problem, stages)
+
+    // Each candidate has the best path that ends in its position on the tick before.
     invariant can_all_read(problem, candidates, now)
       and are_all_right_at(problem, candidates, now - 1)
     decreases during.end + 1 - now
@@ -256,10 +258,7 @@ fn advance_all(
 
   bests.clear()
   for at, edit candidate in candidates {
-    invariant step.is_part_of(old step) and can_all_read(problem, candidates, step.now)
     invariant bests.size == at
-    invariant every best in bests { is_bounded(problem, best.score, step.now) }
-    invariant every i in at..candidates.size { candidates[i].is_right_at(problem, step.now - 1) }
     invariant every i in 0..at {
       bests[i].position == i and every end in step.now..step.until {
         if arrives_through(problem, arrival, step.now, end) {
@@ -283,12 +282,8 @@ fn lowest(bests: [Best], edit step: Step) -> Best {
   }
 
   winner = bests.min_by(best => best.score.at(step.now)) else panic("there's a position")
-  prove every other in bests { winner.score.is_at_most(other.score, step.now) }
-  for at, other in bests {
+  for other in bests {
     invariant step.is_part_of(old step)
-    invariant every end in step.now..step.until {
-      every done in bests[..at] { winner.score.is_at_most(done.score, end) }
-    }
 
     step.stop_at_crossing(winner.score, other.score)
   }

@@ -36,7 +36,6 @@ pub fn SpanIndex.new(take spans: List<Span>) -> SpanIndex {
   prove every index: Size { order.count_of(index) <= 1 }
   order.sort_by_int(index => spans[index].start)
   for at, index in order {
-    invariant groups.sum(group => group.members.size) == at
     invariant every done in order[..at] { is_grouped(done, groups) }
     invariant every each: Size { times_grouped(each, groups) == order[..at].count_of(each) }
 

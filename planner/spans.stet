@@ -12,7 +12,6 @@ pub fn union(take pieces: List<Span>) -> List<Span> {
   pieces.sort_by_int(piece => piece.start)
   for at, piece in pieces {
     invariant every tick: Tick { includes(joined, tick) == includes(pieces[..at], tick) }
-    invariant is_in_order_with_gaps(joined)
     invariant joined.size == 0 or (at > 0 and joined[joined.size - 1].start <= pieces[at - 1].start)
 
     add(edit joined, piece)

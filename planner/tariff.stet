@@ -95,7 +95,6 @@ fn net_changes(edges: [Change]) -> List<Change> {
   for index, edge in edges {
     invariant sum == Rate {} or (0 < index < edges.size and edges[index - 1].at == edges[index].at)
     invariant sum.collisions.abs() + sum.cost.abs() <= edges[..index].sum(size_of)
-    invariant changes.sorted((a, b) => a.at <= b.at)
     invariant index == edges.size or every change in changes { change.at < edges[index].at }
     invariant every tick: Tick {
       rate_after(edges[..index], tick) == rate_after(changes, tick)

@@ -61,11 +61,8 @@ proof fn offset_is_small(problem: Problem, position: Int, end: Int) {
   decreases (end - problem.during.start, 0)
 
   (tariff, start) = (problem.tariffs[position], end - problem.min_hold)
-  if start < problem.first_end() {
-    total_grows_slowly(tariff, problem.during.start, end)
-  } else {
+  if start >= problem.first_end() {
     offset_is_small(problem, position, end - 1)
-    total_grows_slowly(tariff, end - 1, end)
     best_is_small(problem, problem.tariffs.size, start)
     total_grows_slowly(tariff, start, end)
   }
@@ -87,7 +84,4 @@ proof fn stage_is_bounded(problem: Problem, stages: [Stage], index: Int, tick: I
   claim is_bounded(problem, stages[index].best.score, tick)
 
   best_is_small(problem, problem.tariffs.size, tick)
-  (tariff, from) = (problem.tariffs[0], stages[index].from)
-  prove (tariff.rate_at(tick).cost - tariff.rate_at(from).cost).abs()
-    <= weight_changed_by(problem.regions, tick) - weight_changed_by(problem.regions, from)
 }

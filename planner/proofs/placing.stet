@@ -103,31 +103,4 @@ proof fn tariff_follows_regions(
 ) {
   require is_tariff_of(tariff, rect, regions, obstacles)
   claim follows(tariff, regions)
-
-  prove every tick: Tick {
-    tariff.rate_at(tick).cost <= weight_changed_by(regions, tick)
-  } by {
-    covering_follows(regions, rect, tick, tick)
-  }
-
-  prove every early: Tick, late: Tick {
-    if early <= late {
-      (tariff.rate_at(late).cost - tariff.rate_at(early).cost).abs()
-        <= weight_changed_by(regions, late) - weight_changed_by(regions, early)
-    }
-  } by {
-    covering_follows(regions, rect, early, late)
-  }
-}
-
-proof fn covering_follows(regions: [Region], rect: Rect, early: Int, late: Int) {
-  require early <= late
-  claim rules.covering_at(regions, rect, late) <= weight_changed_by(regions, late)
-  claim (rules.covering_at(regions, rect, late) - rules.covering_at(regions, rect, early)).abs()
-    <= weight_changed_by(regions, late) - weight_changed_by(regions, early)
-  decreases regions.size
-
-  if regions.size > 0 {
-    covering_follows(regions[..regions.size - 1], rect, early, late)
-  }
 }

@@ -115,8 +115,6 @@ proof fn old_hold_stays(problem: Problem, position: Int, offsets: Line, now: Int
   claim problem.offset(position, end) == problem.offset(position, now - 1)
   decreases end - now
 
-  prove is_fresh(problem, position, offsets, end)
-
   if now < end { old_hold_stays(problem, position, offsets, now, end - 1) }
 }
 
@@ -135,7 +133,6 @@ proof fn first_fresh_hold_stays(
   decreases end - now
 
   prove is_fresh(problem, position, offsets, end)
-  prove offsets.exact_at(end) == offsets.exact_at(end - 1).plus(offsets.rate.exact())
 
   if now < end {
     first_fresh_hold_stays(problem, position, offsets, now, end - 1)
@@ -149,9 +146,6 @@ proof fn each_fresh_hold_wins(problem: Problem, position: Int, offsets: Line, no
   claim problem.offset(position, end) == offsets.exact_at(end)
   decreases end - now
 
-  prove is_fresh(problem, position, offsets, end)
-  prove offsets.exact_at(end) == offsets.exact_at(end - 1).plus(offsets.rate.exact())
-
   if now < end {
     each_fresh_hold_wins(problem, position, offsets, now, end - 1)
   }
@@ -161,8 +155,6 @@ proof fn lowest_is_best(problem: Problem, bests: [Best], best: Best, end: Int) {
   require has_each_position(problem, bests, end), bests.has(best)
   require every other in bests { best.score.is_at_most(other.score, end) }
   claim best.is_right_at(problem, end) and best.score.exact_at(end) == problem.best(end)
-
-  prove every i in 0..bests.size { bests[i].score.exact_at(end) == problem.best_in(i, end) }
 
   lowest_among(problem, best.position, bests.size, end)
 }
@@ -179,7 +171,6 @@ proof fn lowest_among(problem: Problem, position: Int, count: Int, end: Int) {
 
   decreases count
 
-  prove score.is_at_most(problem.best_in(count - 1, end))
   if count > 1 { lowest_among(problem, position, count - 1, end) }
 }
 
@@ -201,11 +192,7 @@ proof fn step_is_right(problem: Problem, arrival: Line?, stage: Stage, until: In
 
   decreases until - now
 
-  if now < until {
-    step_is_right(problem, arrival, stage, until - 1)
-    prove arrives(problem, arrival, until - 1)
-    prove arrives_through(problem, arrival, now, until - 1)
-  }
+  if now < until { step_is_right(problem, arrival, stage, until - 1) }
 }
 
 proof fn stages_are_extended(
@@ -223,10 +210,4 @@ proof fn stages_are_extended(
       and last.best == stage.best
       and last.move_cost == stage.move_cost)
   claim are_right_until(problem, stages, until)
-
-  prove every i in 0..stages.size {
-    every tick in problem.first_end()..stage.from {
-      if is_stage_at(stages, i, tick) { is_stage_at(earlier, i, tick) }
-    }
-  }
 }

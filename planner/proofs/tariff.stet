@@ -49,15 +49,6 @@ proof fn rate_between_changes(changes: [Change], passed: Int, tick: Int) {
   }
 }
 
-proof fn steady_rate_makes_a_line(tariff: Tariff, line: Line, from: Int, to: Int) {
-  require first_tick <= from <= to, line.exact_at(from) == tariff.total_before(from)
-  require every tick in from..to { tariff.rate_at(tick) == line.rate.exact() }
-  claim line.exact_at(to) == tariff.total_before(to)
-  decreases to - from
-
-  if from < to { steady_rate_makes_a_line(tariff, line, from, to - 1) }
-}
-
 proof fn reads_until_next_change(meter: Meter, tariff: Tariff) {
   require meter.has_added(tariff)
 
@@ -68,10 +59,6 @@ proof fn reads_until_next_change(meter: Meter, tariff: Tariff) {
 
   prove every tick in from..to { tariff.rate_at(tick) == meter.total.rate.exact() } by {
     rate_between_changes(tariff.changes, meter.passed, tick)
-  }
-
-  prove every tick in from..=to { meter.total.exact_at(tick) == tariff.total_before(tick) } by {
-    steady_rate_makes_a_line(tariff, meter.total, from, tick)
   }
 }
 

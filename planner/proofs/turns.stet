@@ -72,9 +72,7 @@ proof fn sum_of_picked(terms: [Int], picked: [Size]) {
   if picked.size > 0 {
     (rest, last) = (picked[..picked.size - 1], picked[picked.size - 1])
     others = terms.with_item_at(last, 0)
-    prove not rest.has(last)
     sum_of_picked(others, rest)
-    sum_same(rest, i => terms[i], i => others[i])
   }
 }
 
@@ -142,8 +140,6 @@ proof fn placement_misses_all(placement: Placement, obstacles: [Obstacle]) {
     tick = max(start, hit.placement.during.start)
     prove range_list(start, end)[tick - start] == tick
       and placing.is_blocked(obstacles, placement.rect, tick)
-  } else {
-    prove every tick in start..end { not placing.is_blocked(obstacles, placement.rect, tick) }
   }
 }
 
@@ -177,7 +173,6 @@ proof fn track_is_cheapest(
   claim job.is_cheapest(tracks.with_item_at(index, track), index)
 
   placed = tracks.with_item_at(index, track)
-  open_paths_miss_all(job, tracks, index, obstacles, track)
   missing_all_takes_no_time(track.placements, obstacles)
   costs_agree(job, overlay, regions, prices, track)
   prove every rival: Track {
@@ -187,10 +182,7 @@ proof fn track_is_cheapest(
           and track.placements.size <= rival.placements.size)
     }
   } by {
-    prove job.is_open(tracks, index, rival)
-    open_paths_miss_all(job, tracks, index, obstacles, rival)
     missing_all_takes_no_time(rival.placements, obstacles)
-    costs_agree(job, overlay, regions, prices, rival)
   }
 }
 
@@ -203,10 +195,6 @@ proof fn later_track_changes_nothing(
 ) {
   require job.is_cheapest(tracks, index), goes_before(job.overlays, index, later)
   claim job.is_cheapest(tracks.with_item_at(later, track), index)
-
-  prove every path: Track {
-    job.is_open(tracks.with_item_at(later, track), index, path) == job.is_open(tracks, index, path)
-  }
 }
 
 proof fn collision_times_agree(
@@ -265,8 +253,6 @@ proof fn refusal_is_right(
     if rules.is_path(overlay, rival) {
       job.time_colliding(tracks, index, track) <= job.time_colliding(tracks, index, rival)
     }
-  } by {
-    collision_times_agree(job, tracks, index, obstacles, rival)
   }
 
   prove job.collides_least(tracks, index, track)
