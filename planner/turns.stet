@@ -136,9 +136,20 @@ fn obstacles_during(span: Span, overlay_times: SpanIndex, tracks: [Track]) -> Li
     each.overlay < tracks.size and tracks[each.overlay].placements.has(each.placement)
   }
 
-  overlay_times.overlapping(span).flat_map(overlay => {
-    tracks[overlay].placements_during(span).map(placement => Obstacle { overlay, placement })
-  })
+  nearby = overlay_times.overlapping(span)
+  var obstacles = List<Obstacle>()
+  for at, overlay in nearby {
+    invariant every i in nearby[..at] {
+      every placement in tracks[i].placements {
+        if placement.during.overlaps(span) { obstacles.has(Obstacle { overlay: i, placement }) }
+      }
+    }
+
+    obstacles.append(tracks[overlay].placements_during(span)
+      .map(placement => Obstacle { overlay, placement }))
+  }
+
+  obstacles
 }
 
 spec fn are_within(tracks: [Track], spans: [Span]) -> Bool {
