@@ -17,10 +17,13 @@
 5. No other path would be cheaper for an overlay, given those placed before it, and no path that's
    as cheap moves less. It's only refused if it has no path at all.
 6. I'm told exactly when something important stays covered.
+7. Planning never panics or runs forever on values that the types allow.
 
 ## Other rules
 - Of paths that tie on cost and on moves, the last placement takes the position that's listed first,
   and starts as late as it can. The same then goes for each placement before it.
+- In finding the path that collides for the least time, which a refusal describes, a tick counts once
+  however many overlays are in the way.
 - An overlay that's shown for no time has no placements, and is in nobody's way.
 - A region or a position with no area covers nothing and is never covered.
 - Regions and scene changes may come in any order, and may lie outside every overlay's time.

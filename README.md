@@ -71,7 +71,8 @@ Time is in whole *ticks*, of any unit that you like. Use frames if moves have to
 The types enforce these limits, and building a value that breaks one panics, so check outside data
 first. A span can't end before it starts, an overlay needs a position, and a move can't cost more at
 a scene change than elsewhere. Lengths, weights and costs can't be negative. Ticks are within ±2^61,
-coordinates and sizes within ±2^31, and weights up to 2^32.
+coordinates and sizes within ±2^31, and weights up to 2^32. A timeline has at most 500 million
+regions.
 
 ### What comes out
 
@@ -82,8 +83,9 @@ coordinates and sizes within ±2^31, and weights up to 2^32.
 | `Plan.covers` | The same in detail: which `overlay` covers which `region`, and `during` what span. |
 
 If every path for some overlay runs into an earlier one, `plan` fails with `NoRoom`, which names the
-two and gives a tick at which they meet. Permit more positions, or raise that overlay's priority.
-Still overlays are the easiest to shut out, so it usually helps to place them first.
+two and gives a tick at which they meet, on the path that collides for the least time. Permit more
+positions, or raise that overlay's priority. Still overlays are the easiest to shut out, so it
+usually helps to place them first.
 
 ### Speed
 
@@ -95,20 +97,42 @@ among 100,000 regions took 13 s.
 
 ## What's proved, and what isn't
 
-Proved of every plan that's returned ([planner/rules.stet](planner/rules.stet) has the exact terms):
+The claims are on `plan` in [overlays.stet](overlays.stet), and
+[planner/rules.stet](planner/rules.stet) has the exact terms. They cover every input that the types
+allow.
+
+Proved of every plan that's returned:
+- No two overlays overlap.
 - Each overlay is shown for all of its time and no more, and only in its permitted positions.
 - An overlay that moves holds each position for at least its minimum time.
 - A still overlay never moves.
-- `covered` has exactly the ticks at which an overlay is over a region that has some weight.
+- Each path is the cheapest of all that stay clear of the overlays before it, and none that's as
+  cheap has fewer moves. Those before it are the ones with a higher priority, and the equals that
+  are listed earlier.
+- Each track reports its true cost.
+- `covered` has exactly the ticks at which an overlay is over a region that has some weight, in order
+  and with its spans joined. `covers` says exactly which overlay is over which region at each tick.
 
-It's also proved that `plan` never runs forever.
+Proved of refusals:
+- An overlay is only refused if those before it, each on a cheapest path, leave it no path at all.
+- `NoRoom` names that overlay and an earlier one, and they meet at the tick that it gives, on a path
+  that collides for the least time.
+- A call is never refused if each overlay has a position that no earlier one sharing its time is
+  permitted to overlap.
 
-Checked on every call, by a check that's proved to miss nothing:
-- No two overlays overlap. A path that would is refused with `NoRoom`.
+It's also proved that `plan` never panics or runs forever.
+
+Where the proofs stop:
+- They don't cover running out of memory, or how long a call takes, and they rely on the claims of
+  Stet's standard library.
+- They don't say which path wins if several tie on cost and on moves. That choice can decide where a
+  later overlay goes, and whether it has room.
+
+Checked at run time:
+- The limits on the types, as you build each value.
 
 Only tested:
-- Each path is the cheapest, has the fewest moves of those that are, and has the cost that's
-  reported. Overlays go in priority order, and one is only refused if it has no path. All that is
-  compared with two slow models on 5,000 random timelines. One model tries every possible path.
-- The details in `covers` and `NoRoom`, and that `covered` is in order with its spans joined.
-- That `plan` doesn't panic. Its arithmetic is guarded at run time, and is tested at the limits above.
+- How ties are settled. Whole plans are compared with two slow models on over 5,000 random
+  timelines, some with dozens of positions or hundreds of overlays. One model tries every possible
+  path.
+- That `covers` is in order with its spans joined, and the wording of `NoRoom`'s message.
