@@ -33,7 +33,7 @@ pub spec fn Line.exact_at(self, tick: Int) -> Total {
 // tick.
 pub spec fn Line.is_small_at(self, tick: Int) -> Bool {
   @exact_at(tick).is_between(-(1 << 123), 5 << 123)
-    and 0 <= @base.moves <= 1 << 62
+    and -(1 << 61) <= @base.moves <= 1 << 62
     and @rate.exact().is_between(-(3 << 61), 3 << 61)
 }
 

@@ -1,8 +1,9 @@
 import ./moves { MoveCosts, MovePrices }
 import ./score { Rate }
 import ./tariff { Charge, Tariff }
+import ./timeline { Weight }
 
-fn tariff_of(costs: [(Tick, Tick, Int)]) -> Tariff {
+fn tariff_of(costs: [(Tick, Tick, Weight)]) -> Tariff {
   Tariff.new(costs.map(((start, end, cost)) => Charge {
     during: Span { start, end },
     rate: Rate { cost },
