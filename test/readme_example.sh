@@ -18,3 +18,10 @@ block text > expected.txt
 stet add "$package" video/overlays
 stet release --fresh
 out/main | diff expected.txt -
+
+# An importer searches for the package's proofs again, with none of our saved ones and among its own
+# code. One that only just passes here may be lost in the next program.
+if [ -e proofs/found ]; then
+  echo "These proofs took a long search, so split them or add steps:" $(ls proofs/found)
+  exit 1
+fi
