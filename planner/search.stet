@@ -101,14 +101,7 @@ fn Candidate.advance(edit self, problem: Problem, arrival: Line?, edit step: Ste
   }
 
   if arrival is some(moved) {
-    step.stop_at(@at_start.advance(tariff, now - min_hold).map(change => change + min_hold))
-    proof base_is_small(moved, now - min_hold)
-    offsets = moved.minus(@at_start.total).delayed(min_hold)
-    prove every end in now..step.until {
-      if arrives(problem, arrival, end) { is_fresh(problem, @position, offsets, end) }
-    }
-
-    prove offsets.is_small_at(now)
+    offsets = @fresh_offsets(problem, moved, edit step)
     proof base_is_small(offsets, now)
 
     // The fresh hold wins a tie, so that an overlay doesn't move before it has to.
@@ -145,6 +138,27 @@ fn Candidate.advance(edit self, problem: Problem, arrival: Line?, edit step: Ste
   }
 
   Best { score: @at_end.total.raised(@offset), position: @position, start: :at(@since) }
+}
+
+// Returns the offsets of the step's fresh holds, by the tick that each ends on.
+fn Candidate.fresh_offsets(edit self, problem: Problem, moved: Line, edit step: Step) -> Line {
+  proved require step.is_within(problem) and @can_read(problem, step.now)
+  proved require problem.is_steady() and can_arrive(problem, moved, step.now)
+  claim never panics
+  claim step.is_part_of(old step) and @can_read(problem, step.now)
+  claim identical(self, Candidate { ..old self, at_start: @at_start })
+  claim result.is_small_at(step.now)
+  claim result.rate.exact()
+    == moved.rate.exact().minus(problem.tariffs[@position].rate_at(step.now - problem.min_hold))
+  claim every end in step.now..step.until {
+    if arrives(problem, moved, end) { is_fresh(problem, @position, result, end) }
+  }
+
+  min_hold = problem.min_hold
+  next_change = @at_start.advance(problem.tariffs[@position], step.now - min_hold)
+  step.stop_at(next_change.map(change => change + min_hold))
+  proof base_is_small(moved, step.now - min_hold)
+  moved.minus(@at_start.total).delayed(min_hold)
 }
 
 // Returns the path with the lowest score. Of paths that tie, it prefers the first position and then

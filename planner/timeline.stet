@@ -35,7 +35,14 @@ pub spec fn Region.hidden_weight(self, rect: Rect) -> Int {
   width = min(@rect.x + @rect.width, rect.x + rect.width) - max(@rect.x, rect.x)
   height = min(@rect.y + @rect.height, rect.y + rect.height) - max(@rect.y, rect.y)
   if width <= 0 or height <= 0 { return 0 }
-  (@weight * (width * height)).ceil_div(@rect.width * @rect.height)
+  share_of(@weight, width * height, @rect.width * @rect.height)
+}
+
+spec fn share_of(weight: Int, part: Int, whole: Int) -> Int {
+  require 0 <= weight, 0 < part <= whole
+  claim 0 <= result <= weight
+
+  (weight * part).ceil_div(whole)
 }
 
 // Returns what an overlay at `rect` costs for each tick of this region.
