@@ -1,7 +1,7 @@
 // How good a path is, and how that changes from tick to tick.
 
 import ./geometry { Tick, first_tick, last_tick }
-import ./total { Total }
+import ./total { Total, max_int }
 
 // Scores are compared field by field, and the lower one is better. A collision is a tick spent over
 // an earlier overlay. No saving makes up for one, so the best path only collides if every path
@@ -38,7 +38,7 @@ pub spec fn Line.is_small_at(self, tick: Int) -> Bool {
 }
 
 pub spec fn is_near(a: Rate, b: Rate) -> Bool {
-  a.exact().minus(b.exact()).is_between(-Int.max_value(), Int.max_value())
+  a.exact().minus(b.exact()).is_between(-max_int, max_int)
 }
 
 pub proof fn base_is_small(line: Line, tick: Int) {
@@ -104,6 +104,10 @@ pub fn Line.raised(self, by: Score) -> Line {
 
 // Returns the line that has each of this one's scores `ticks` later.
 pub fn Line.delayed(self, ticks: Int) -> Line {
+  proved require -(1 << 62) <= ticks <= 1 << 62
+  proved require @base.exact().is_between(-(1 << 126), 1 << 126)
+  proved require @rate.exact().is_between(-(3 << 61), 3 << 61)
+  claim never panics
   claim every tick: Int { result.exact_at(tick) == @exact_at(tick - ticks) }
 
   Line { ..self, base: @at(-ticks) }

@@ -16,7 +16,7 @@ import ./problem { Hold, Problem }
 import ./score { Line, Score, base_is_small, is_near }
 import ./tariff { Meter, Tariff, max_rate }
 import ./timeline { weight_changed_by }
-import ./total { Total }
+import ./total { Total, max_int }
 
 pub data Route { holds: List<Hold>, score: Score }
 

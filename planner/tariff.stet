@@ -4,7 +4,7 @@ part proofs/tariff
 
 import ./geometry { Span, Tick, first_tick, last_tick }
 import ./score { Line, Rate }
-import ./total { Total }
+import ./total { Total, max_int }
 
 // The most that one tick in one position can cost.
 pub const max_rate = (1 << 61) - 1
@@ -86,7 +86,7 @@ pub fn Tariff.new(charges: [Charge]) -> Tariff {
 // changes that cancel out saves the search a step for each.
 fn net_changes(edges: [Change]) -> List<Change> {
   proved require edges.sorted((a, b) => a.at < b.at)
-  proved require edges.sum(size_of) <= Int.max_value()
+  proved require edges.sum(size_of) <= max_int
   claim never panics
   claim result.sorted((a, b) => a.at <= b.at)
   claim every tick: Tick { rate_after(result, tick) == rate_after(edges, tick) }

@@ -1,5 +1,8 @@
 // A score as the proofs see it, with numbers that can't overflow.
 
+// Claims say this for `Int.max_value()`, since an importer's proofs don't know that a call returns.
+pub const max_int = Int.max_value()
+
 pub spec data Total { collisions: Int = 0, cost: Int = 0, moves: Int = 0 }
 
 pub spec fn Total.plus(self, other: Total) -> Total {

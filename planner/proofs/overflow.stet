@@ -12,7 +12,7 @@ spec fn is_possible(score: Total, tick: Int) -> Bool {
   ticks = tick - first_tick
   0 <= score.collisions <= ticks
     and 0 <= score.moves <= ticks
-    and 0 <= score.cost <= (max_rate + Int.max_value()) * ticks
+    and 0 <= score.cost <= (max_rate + max_int) * ticks
 }
 
 spec fn is_gentle(problem: Problem, line: Line, tick: Int) -> Bool {
