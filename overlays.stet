@@ -71,10 +71,15 @@ pub fn plan(timeline: Timeline, overlays: [Overlay], move_costs: MoveCosts) -> P
   }
 
   claim if succeeds { rules.is_in_order_with_gaps(result.covered) }
+  claim if succeeds { rules.has_no_empty_span(result.covered) }
 
-  // `covers` says just which overlay is over which region then.
+  // `covers` says just which overlay is over which region then, in order and with its spans joined.
   claim if succeeds {
     coverage.are_exact(result.covers, result.tracks, timeline.regions)
+  }
+
+  claim if succeeds {
+    coverage.are_in_order(result.covers) and coverage.are_joined(result.covers)
   }
 
   claim terminates

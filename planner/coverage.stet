@@ -2,7 +2,9 @@
 
 import ./geometry { Span, Tick }
 import ./overlay { Track }
-import ./rules { hides, hides_anything, includes, is_in_order_with_gaps, placement_hides }
+import ./rules {
+  has_no_empty_span, hides, hides_anything, includes, is_in_order_with_gaps, placement_hides,
+}
 import ./span_index { SpanIndex }
 import ./spans
 import ./timeline { Region }
@@ -31,6 +33,29 @@ pub spec fn are_exact(covers: [Cover], tracks: [Track], regions: [Region]) -> Bo
   }
 }
 
+pub spec fn are_in_order(covers: [Cover]) -> Bool {
+  every j in 0..covers.size {
+    every i in 0..j {
+      (a, b) = (covers[i], covers[j])
+      (a.during.start, a.overlay, a.region) <= (b.during.start, b.overlay, b.region)
+    }
+  }
+}
+
+// None is empty, and there's a gap between any two that have the same overlay and region.
+pub spec fn are_joined(covers: [Cover]) -> Bool {
+  (every cover in covers { cover.during.start < cover.during.end }) and every j in 0..covers.size {
+    every i in 0..j { are_separate(covers[i], covers[j]) }
+  }
+}
+
+spec fn are_separate(a: Cover, b: Cover) -> Bool {
+  a.overlay != b.overlay
+    or a.region != b.region
+    or a.during.end < b.during.start
+    or b.during.end < a.during.start
+}
+
 // Returns all that the tracks cover, in order of start, and then of overlay and of region.
 pub fn find_covers(tracks: [Track], regions: [Region], region_times: SpanIndex) -> List<Cover> {
   proved require region_times.spans == regions.map(region => region.during)
@@ -39,10 +64,13 @@ pub fn find_covers(tracks: [Track], regions: [Region], region_times: SpanIndex) 
   }
 
   claim are_exact(result, tracks, regions)
+  claim are_in_order(result) and are_joined(result)
 
   var covers = List<Cover>()
   for overlay, track in tracks {
     invariant are_exact(covers, tracks[..overlay], regions)
+    invariant are_joined(covers)
+    invariant every cover in covers { cover.overlay < overlay }
 
     covers.append(covers_by(overlay, track, regions, region_times))
   }
@@ -63,6 +91,7 @@ fn covers_by(
   }
 
   claim every cover in result { cover.overlay == overlay }
+  claim are_joined(result)
   claim every region: Size, tick: Tick {
     is_listed(result, overlay, region, tick)
       == (region < regions.size and hides(track, regions[region], tick))
@@ -81,6 +110,10 @@ fn covers_by(
         == (nearby[..at].has(each) and hides(track, regions[each], tick))
     }
 
+    invariant are_joined(covers)
+    invariant every cover in covers { nearby[..at].has(cover.region) }
+
+    prove not nearby[..at].has(region)
     covers.append(hidden_spans(track, regions[region])
       .map(during => Cover { overlay, region, during }))
   }
@@ -91,6 +124,7 @@ fn covers_by(
 // Returns the times when a track hides some of a region that has any weight.
 fn hidden_spans(track: Track, region: Region) -> List<Span> {
   claim every tick: Tick { includes(result, tick) == hides(track, region, tick) }
+  claim is_in_order_with_gaps(result) and has_no_empty_span(result)
 
   placements = track.placements_during(region.during)
   var hidden = List<Span>()
@@ -100,16 +134,17 @@ fn hidden_spans(track: Track, region: Region) -> List<Span> {
     }
 
     both = placement.during.intersection(region.during) else continue
-    if region.cost_per_tick(placement.rect) > 0 { spans.add(edit hidden, both) }
+    if region.cost_per_tick(placement.rect) > 0 { hidden.push(both) }
   }
 
-  hidden
+  spans.union(hidden)
 }
 
 // Returns the times when anything is covered, in order and with a gap between each and the next.
 pub fn covered_spans(covers: [Cover]) -> List<Span> {
   claim every tick: Tick { includes(result, tick) == is_reported(covers, tick) }
   claim is_in_order_with_gaps(result)
+  claim if are_joined(covers) { has_no_empty_span(result) }
 
   spans.union(covers.map(cover => cover.during))
 }

@@ -216,3 +216,7 @@ pub spec fn is_in_order_with_gaps(spans: [Span]) -> Bool {
     every i in 0..j { spans[i].end < spans[j].start }
   }
 }
+
+pub spec fn has_no_empty_span(spans: [Span]) -> Bool {
+  every span in spans { span.start < span.end }
+}

@@ -1,12 +1,13 @@
 // Joins spans that overlap or meet.
 
 import ./geometry { Span, Tick }
-import ./rules { includes, is_in_order_with_gaps }
+import ./rules { has_no_empty_span, includes, is_in_order_with_gaps }
 
 // Returns the ticks that are in any of the pieces.
 pub fn union(take pieces: List<Span>) -> List<Span> {
   claim every tick: Tick { includes(result, tick) == includes(old pieces, tick) }
   claim is_in_order_with_gaps(result)
+  claim if has_no_empty_span(old pieces) { has_no_empty_span(result) }
 
   var joined = List<Span>()
   pieces.sort_by_int(piece => piece.start)
@@ -21,7 +22,7 @@ pub fn union(take pieces: List<Span>) -> List<Span> {
 }
 
 // Adds a span, joining it to the last one if it starts during that one or just as it ends.
-pub fn add(edit spans: List<Span>, span: Span) {
+fn add(edit spans: List<Span>, span: Span) {
   claim every tick: Tick {
     includes(spans, tick) == (includes(old spans, tick) or span.has(tick))
   }
