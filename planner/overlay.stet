@@ -38,6 +38,11 @@ pub fn Track.during(self) -> Span? {
       and placement.during.end <= whole.end
   }
 
+  claim if result is some(whole) {
+    @placements.any(each => each.during.start == whole.start)
+      and @placements.any(each => each.during.end == whole.end)
+  }
+
   (first, last) = (try @placements.first(), try @placements.last())
   Span { start: first.during.start, end: last.during.end }
 }
@@ -56,7 +61,12 @@ pub fn Track.rect_at(self, tick: Tick) -> Rect? {
 
 // Returns the placements that end after the span starts, and start before it ends.
 pub fn Track.placements_during(self, span: Span) -> [Placement] {
-  claim every placement in result { @placements.has(placement) }
+  claim every placement in result {
+    @placements.has(placement)
+      and span.start < placement.during.end
+      and placement.during.start < span.end
+  }
+
   claim every placement in @placements {
     if placement.during.overlaps(span) { result.has(placement) }
   }
