@@ -8,6 +8,10 @@
   ones aren't moved to make room.
 - **Should one caption stay where the last one was?** Each overlay is planned by itself, so appearing
   somewhere new isn't a move. A track of captions that should keep still has to be one overlay.
+- **How large an input has to be quick?** The spec gives no sizes, and asks for the cheapest path. So
+  the search stays exact on the two slow kinds of input that README.md gives, and nothing is refused
+  for being slow. The alternative for a fine clock is to let moves fall only on a grid, such as
+  frames, which could miss the cheapest path.
 
 ## Rules that must always hold
 1. Two overlays never overlap on screen.

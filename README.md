@@ -89,11 +89,16 @@ usually helps to place them first.
 
 ### Speed
 
-The search is exact, and jumps from one change to the next, so a fine clock is no slower. Three
-hours of video, with a million regions and 5,400 overlays of 3 to 25 positions, takes about 1.2 s and
-250 MB ([test/long_video.stet](test/long_video.stet)). An overlay's time grows with its number of
-positions times the number of changes under them, so hundreds of positions take far longer: 500
-among 100,000 regions took 13 s.
+The search is exact, and jumps from one change to the next. Three hours of video in microseconds,
+with a million regions and 5,400 overlays of 3 to 25 positions, takes under 2 s and about 250 MB
+([test/long_video.stet](test/long_video.stet)). Two things take far longer:
+- **Hundreds of positions.** An overlay's time grows with its number of positions times the number
+  of changes under them. 500 among 100,000 regions took 13 s and 500 MB.
+- **A fine clock, if an overlay has to move about once every `min_hold` for a long time.** Time and
+  memory can then grow with the square of the length. In microseconds, 2,000 such slides took 0.6 s
+  and 190 MB, and 8,000 took 9 s and 3 GB. In frames, 8,000 took 0.1 s
+  ([test/steady_slides.stet](test/steady_slides.stet)), since the search never takes more steps
+  than there are ticks. So use frames if you can.
 
 ## What's proved, and what isn't
 
