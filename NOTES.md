@@ -5,7 +5,7 @@
   long. It keeps one position for all of its time, and isn't refused or shown for longer.
 - **What if the overlays before it leave an overlay no room?** The whole call fails, and says which
   overlay it is, what's in its way and when. No overlay is dropped or shortened, and the earlier
-  ones aren't moved to make room.
+  ones aren't moved to make room, even if another position would cost them no more.
 - **Should one caption stay where the last one was?** Each overlay is planned by itself, so appearing
   somewhere new isn't a move. A track of captions that should keep still has to be one overlay.
 - **How large an input has to be quick?** The spec gives no sizes, and asks for the cheapest path. So
@@ -16,12 +16,14 @@
 ## Rules that must always hold
 1. Two overlays never overlap on screen.
 2. An overlay is shown for all of its time, and only in positions that I permitted.
-3. An overlay holds each position, the first and last included, for at least its minimum time.
+3. An overlay holds each position, the first and last included, for at least its minimum time,
+   unless it's shown for less than that.
 4. A still overlay never moves.
 5. No other path would be cheaper for an overlay, given those placed before it, and no path that's
    as cheap moves less. It's only refused if it has no path at all.
 6. I'm told exactly when something important stays covered.
 7. Planning never panics or runs forever on values that the types allow.
+8. A program that imports the package can be released, even one that may not panic.
 
 ## Other rules
 - Of paths that tie on cost and on moves, the last placement takes the position that's listed first,

@@ -10,7 +10,8 @@ something important stays covered.
 
 ## Using it
 
-Add it to your project with `stet add PATH video/overlays`, where PATH is this folder.
+Add it to your project with `stet add PATH video/overlays`, where PATH is this folder. Your
+first release proves some of the package's claims again, which can take up to a minute on four cores.
 
 ```stet
 import video/overlays { MoveCosts, Overlay, Rect, Region, Span, Timeline }
@@ -115,8 +116,9 @@ Proved of every plan that's returned:
   cheap has fewer moves. Those before it are the ones with a higher priority, and the equals that
   are listed earlier.
 - Each track reports its true cost.
-- `covered` has exactly the ticks at which an overlay is over a region that has some weight, in order
-  and with its spans joined. `covers` says exactly which overlay is over which region at each tick.
+- `covered` has exactly the ticks at which an overlay is over a region that has some weight, and
+  `covers` says exactly which overlay is over which region at each tick. Both are in order, with
+  their spans joined and none empty.
 
 Proved of refusals:
 - An overlay is only refused if those before it, each on a cheapest path, leave it no path at all.
@@ -140,4 +142,6 @@ Only tested:
 - How ties are settled. Whole plans are compared with two slow models on over 5,000 random
   timelines, some with dozens of positions or hundreds of overlays. One model tries every possible
   path.
-- That `covers` is in order with its spans joined, and the wording of `NoRoom`'s message.
+- The wording of `NoRoom`'s message.
+- That a program which imports the package can be released, even one that says `must not panic`.
+  Scripts in test/ release two, including the example above.
