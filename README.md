@@ -11,7 +11,7 @@ something important stays covered.
 ## Using it
 
 Add it to your project with `stet add PATH video/overlays`, where PATH is this folder. Your
-first release proves some of the package's claims again, which can take up to a minute on four cores.
+first release proves some of the package's claims again, which took 20 to 50 s on four cores.
 
 ```stet
 import video/overlays { MoveCosts, Overlay, Rect, Region, Span, Timeline }

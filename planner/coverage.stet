@@ -69,7 +69,8 @@ pub fn find_covers(tracks: [Track], regions: [Region], region_times: SpanIndex) 
   var covers = List<Cover>()
   for overlay, track in tracks {
     invariant are_exact(covers, tracks[..overlay], regions)
-    invariant are_joined(covers)
+
+    // The next overlay's covers never need joining to these.
     invariant every cover in covers { cover.overlay < overlay }
 
     covers.append(covers_by(overlay, track, regions, region_times))

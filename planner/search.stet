@@ -130,6 +130,7 @@ fn Candidate.advance(edit self, problem: Problem, arrival: Line?, edit step: Ste
           problem.offset(@position, end) == offsets.exact_at(end)
         }
       } by {
+        // The offsets don't rise, so each is at most the one before it.
         each_fresh_hold_wins(problem, @position, offsets, now, end)
       }
 
@@ -188,6 +189,8 @@ fn find_stages(problem: Problem) -> List<Stage> {
   var stages = List<Stage>(), bests = List<Best>(), now = during.start + min_hold
   while now <= during.end {
     invariant problem.first_end() <= now <= during.end + 1
+
+    // The stages have the best path for each tick before now.
     invariant are_right_until(problem, stages, now) and are_gentle(problem, stages)
 
     // Each candidate has the best path that ends in its position on the tick before.
