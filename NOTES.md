@@ -1,24 +1,19 @@
 # Notes
 
 ## Open questions
-- **What if an overlay is shown for less than its minimum time?** It can't hold a position for that
-  long. It keeps one position for all of its time, and isn't refused or shown for longer.
-- **What if the overlays before it leave an overlay no room?** The whole call fails, and says which
-  overlay it is, what's in its way and when. No overlay is dropped or shortened, and the earlier
-  ones aren't moved to make room, even if another position would cost them no more.
-- **Should one caption stay where the last one was?** Each overlay is planned by itself, so appearing
-  somewhere new isn't a move. A track of captions that should keep still has to be one overlay.
-- **How large an input has to be quick?** The spec gives no sizes, and asks for the cheapest path. So
-  the search stays exact on the two slow kinds of input that README.md gives, and nothing is refused
-  for being slow. The alternative for a fine clock is to let moves fall only on a grid, such as
-  frames, which could miss the cheapest path.
+None.
 
 ## Rules that must always hold
+An overlay's time on screen is its cues if it has a list of them, and otherwise all of its time. A
+*stay* is a run of cues in one position, or without cues, one placement. It lasts until the next
+stay begins, gaps included, and the last one ends with the last placement.
+
 1. Two overlays never overlap on screen.
-2. An overlay is shown for all of its time, and only in positions that I permitted.
-3. An overlay holds each position, the first and last included, for at least its minimum time,
-   unless it's shown for less than that.
-4. A still overlay never moves.
+2. An overlay is shown for exactly its time on screen, and only in positions that I permitted. A cue
+   fills its position, or its own rectangle for that position.
+3. If an overlay moves at all, each stay, the first and last included, lasts at least its minimum
+   time.
+4. A still overlay never moves, and no cue moves while it's being read.
 5. No other path would be cheaper for an overlay, given those placed before it, and no path that's
    as cheap moves less. It's only refused if it has no path at all.
 6. I'm told exactly when something important stays covered.
@@ -26,8 +21,20 @@
 8. A program that imports the package can be released, even one that may not panic.
 
 ## Other rules
-- Of paths that tie on cost and on moves, the last placement takes the position that's listed first,
-  and starts as late as it can. The same then goes for each placement before it.
+- Of paths that tie on cost and on moves, the last stay takes the position that's listed first, and
+  starts as late as it can. The same then goes for each stay before it.
+- An overlay that's shown too briefly for its minimum time keeps one position, and isn't refused or
+  shown for longer.
+- If an overlay has no room, the whole call fails. No overlay is dropped or shortened, and the
+  earlier ones aren't moved to make room, even if another position would cost them no more.
+- The search is always exact, and nothing is refused for being slow.
+- Between its cues an overlay covers nothing, pays nothing, and meets no other overlay.
+- A cue in another position than the cue before is a move, however long the gap, and a change of
+  size alone isn't. It has the scene-change price if a scene changes anywhere from the earlier cue's
+  end to this cue's start, both included.
+- Positions are told apart by their place in the list, so going between two equal ones is a move.
+- A cue that gives an empty list of rectangles is refused, since it hasn't one for each position.
+- A cue's rectangle may have no area, but its edges still have to be within its position's.
 - In finding the path that collides for the least time, which a refusal describes, a tick counts once
   however many overlays are in the way.
 - An overlay that's shown for no time has no placements, and is in nobody's way.
