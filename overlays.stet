@@ -23,6 +23,7 @@ pub type Timeline = picture.Timeline
 pub type MoveCost = moves.MoveCost
 pub type MoveCosts = moves.MoveCosts
 pub type Ticks = model.Ticks
+pub type Cue = model.Cue
 pub type Overlay = model.Overlay
 pub type Placement = model.Placement
 pub type Track = model.Track

@@ -4,6 +4,13 @@ import ./geometry { Rect, Span, Tick }
 
 pub type Ticks = Int where it >= 0
 
+// One stretch of an overlay's time on screen, such as a single caption. It never moves.
+pub data Cue {
+  during: Span,
+  // What it fills in each of the overlay's positions. With no list, it fills the whole position.
+  rects: List<Rect>? = none,
+} where during.start < during.end
+
 // Something to show over the picture.
 pub data Overlay {
   name: Text,
@@ -15,7 +22,33 @@ pub data Overlay {
   is_still: Bool = false,
   // A higher one is placed first. Equals are placed in the order that they're listed.
   priority: Int = 0,
-} where positions.size > 0
+  // If it has a list of cues, it's only on screen during those.
+  cues: List<Cue>? = none,
+}
+  where positions.size > 0,
+    if cues is some(all) { are_in_order(all) },
+    if cues is some(all) { are_within(all, during) },
+    if cues is some(all) { all.all(cue => cue.fits(positions)) }
+
+fn are_in_order(cues: [Cue]) -> Bool {
+  every i in 1..cues.size { cues[i - 1].during.end <= cues[i].during.start }
+}
+
+fn are_within(cues: [Cue], whole: Span) -> Bool {
+  cues.all(cue => whole.start <= cue.during.start and cue.during.end <= whole.end)
+}
+
+fn Cue.fits(self, positions: [Rect]) -> Bool {
+  rects = @rects else return true
+  rects.size == positions.size and every i in 0..rects.size { is_inside(rects[i], positions[i]) }
+}
+
+fn is_inside(inner: Rect, outer: Rect) -> Bool {
+  outer.x <= inner.x
+    and outer.y <= inner.y
+    and inner.x + inner.width <= outer.x + outer.width
+    and inner.y + inner.height <= outer.y + outer.height
+}
 
 // A stay in one place. `position` is the index of `rect` in the overlay's `positions`.
 pub data Placement { during: Span, rect: Rect, position: Size }

@@ -1,0 +1,54 @@
+// Which lists of cues an overlay can be built with.
+
+import overlays { Cue, Overlay, Rect, Span }
+import sim
+import tasks
+
+const low = Rect { x: 0, y: 80, width: 100, height: 20 }
+const high = Rect { x: 0, y: 0, width: 100, height: 20 }
+
+fn captions(times: [(Int, Int)], rects: List<Rect>? = none) -> Overlay {
+  cues = times.map(((start, end)) => Cue { during: Span { start, end }, rects })
+  Overlay { name: "captions", during: Span { start: 0, end: 100 }, positions: [low, high], cues }
+}
+
+// Building a value outside its type's limits panics.
+fn is_refused(times: List<(Int, Int)>, rects: List<Rect>? = none) -> Bool {
+  sim.allow_panics(1)
+  _ = tasks.isolated(() => captions(times, rects)) catch _ { return true }
+  false
+}
+
+test "cues may touch, reach both ends of the overlay's time, or be none at all" {
+  expect captions([(0, 10), (10, 11), (90, 100)]).cues?.size == 3
+  expect captions([]).cues?.size == 0
+}
+
+test "cues are refused if they overlap or are out of order" {
+  expect is_refused([(0, 10), (9, 20)])
+  expect is_refused([(20, 30), (0, 10)])
+  expect is_refused([(0, 10), (20, 30), (29, 40)])
+}
+
+test "a cue is refused if it's empty or outside the overlay's time" {
+  expect is_refused([each((5, 5), (90, 101), (-1, 10))])
+}
+
+test "a cue's rectangles are refused unless there's one for each position" {
+  expect not is_refused([(0, 10)], [low, high])
+  expect is_refused([(0, 10)], [])
+  expect is_refused([(0, 10)], [low])
+  expect is_refused([(0, 10)], [low, high, high])
+}
+
+test "a cue's rectangle is refused if any edge is outside its own position" {
+  expect is_refused([(0, 10)], [Rect { x: 0, y: 79, width: 100, height: 10 }, high])
+  expect is_refused([(0, 10)], [high, low])
+  expect is_refused([(0, 10)], [low, Rect { ..high, x: each(-1, 1) }])
+  expect is_refused([(0, 10)], [low, Rect { ..high, height: 21 }])
+}
+
+test "a cue's rectangle may have no area, but still has to be inside" {
+  expect not is_refused([(0, 10)], [low, Rect { ..high, x: 100, width: 0 }])
+  expect is_refused([(0, 10)], [low, Rect { ..high, x: 101, width: 0 }])
+}
