@@ -5,6 +5,7 @@ import ./geometry { Tick }
 pub type MoveCost = Int where it >= 0
 
 // A move is at a scene change if the overlay's first tick in its new position is the new scene's.
+// Between cues, the scene may change at any time from the end of one to the start of the next.
 pub data MoveCosts { mid_scene: MoveCost, at_scene_change: MoveCost }
   where at_scene_change <= mid_scene
 
@@ -35,4 +36,10 @@ pub fn MovePrices.at(self, now: Int) -> (MoveCost, Int?) {
   index = @scene_changes.partition_point(change => change < now)
   change = @scene_changes.get(index) else return (@costs.mid_scene, none)
   if change == now { (@costs.at_scene_change, now + 1) } else { (@costs.mid_scene, change) }
+}
+
+// Returns the cost of a move between a cue that ends at `from` and one that starts at `to`.
+pub fn MovePrices.between(self, from: Tick, to: Tick) -> MoveCost {
+  next = @scene_changes.get(@scene_changes.partition_point(change => change < from))
+  if next is some(change) and change <= to { @costs.at_scene_change } else { @costs.mid_scene }
 }

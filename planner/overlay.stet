@@ -50,17 +50,23 @@ fn is_inside(inner: Rect, outer: Rect) -> Bool {
     and inner.y + inner.height <= outer.y + outer.height
 }
 
-// A stay in one place. `position` is the index of `rect` in the overlay's `positions`.
+// A stay in one place, or one cue. `position` is an index into the overlay's `positions`, and
+// `rect` is what it fills there.
 pub data Placement { during: Span, rect: Rect, position: Size }
 
-// One overlay's path. Each placement starts as the one before it ends. `cost` is for all that it
+// One overlay's path, in order. Its only gaps are those between cues. `cost` is for all that it
 // covers and all its moves.
 pub data Track { placements: List<Placement>, cost: i128 }
-  where every i in 1..placements.size { placements[i - 1].during.end == placements[i].during.start }
+  where every i in 1..placements.size { placements[i - 1].during.end <= placements[i].during.start }
 
-// Returns the least time that a placement may last.
+// Returns the least time that a stay in one position may last, including any gaps between cues.
 pub fn Overlay.shortest_hold(self) -> Int {
-  if @is_still { @during.length() } else { min(max(@min_hold, 1), @during.length()) }
+  length = if @cues is some(cues) { length_of(cues) } else { @during.length() }
+  if @is_still { length } else { min(max(@min_hold, 1), length) }
+}
+
+fn length_of(cues: [Cue]) -> Int {
+  if cues.is_empty() { 0 } else { cues[cues.size - 1].during.end - cues[0].during.start }
 }
 
 // Returns the time from the first placement's start to the last one's end, if there are any.

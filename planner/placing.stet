@@ -145,7 +145,7 @@ fn tariff_at(rect: Rect, regions: [Region], obstacles: [Obstacle]) -> Tariff {
 }
 
 // The spans are joined, so that a tick over several obstacles is still just one collision.
-fn blocked_spans(rect: Rect, obstacles: [Obstacle]) -> List<Span> {
+pub fn blocked_spans(rect: Rect, obstacles: [Obstacle]) -> List<Span> {
   claim every tick: Tick {
     rules.includes(result, tick) == is_blocked(obstacles, rect, tick)
   }

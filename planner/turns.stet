@@ -2,6 +2,7 @@
 
 part proofs/turns
 
+import ./cue_placing
 import ./geometry { Rect, Span, Tick }
 import ./moves { MoveCosts, MovePrices }
 import ./overlay { Overlay, Placement, Track }
@@ -71,7 +72,7 @@ pub fn place_all(
     obstacles = obstacles_during(overlay.during, overlay_times, tracks)
     prove has_turn(job, tracks, index) by { turn_has_come(job, tracks, order, turn) }
     prove are_obstacles_of(job, tracks, index, obstacles)
-    track = placing.best_track(overlay, regions, obstacles, prices)
+    track = best_track(overlay, regions, obstacles, prices)
     if placing.find_collision(track, obstacles) is some(collision) {
       proof refusal_is_right(job, tracks, index, regions, obstacles, prices, track, collision)
       proof own_place_is_room(job, tracks, index)
@@ -93,6 +94,16 @@ pub fn place_all(
   }
 
   tracks
+}
+
+fn best_track(
+  overlay: Overlay,
+  regions: [Region],
+  obstacles: [Obstacle],
+  prices: MovePrices,
+) -> Track {
+  cues = overlay.cues else return placing.best_track(overlay, regions, obstacles, prices)
+  cue_placing.best_track(overlay, cues, regions, obstacles, prices)
 }
 
 fn priority_order(overlays: [Overlay]) -> List<Size> {
