@@ -1,9 +1,9 @@
 // Compares plans with the slow models.
 
-import overlays { MoveCosts, Overlay, Region, Span, Timeline }
+import overlays { Cue, MoveCosts, Overlay, Region, Span, Timeline, Track }
 import random
-import ./models { Puzzle, Way, model_ways, try_every_hold, try_every_path }
-import ./worlds { World, crowded_world, random_world, roomy_world }
+import ./models { Puzzle, Way, model_ways, steps_of, try_every_hold, try_every_path }
+import ./worlds { World, crowded_world, cued_world, random_world, roomy_world }
 
 // Each overlay's path, or the first overlay that has none.
 type Outcome = placed(List<Way?>) | refused(Int)
@@ -25,7 +25,15 @@ fn real_outcome(world: World, scale: Int) -> Outcome {
   }
 
   shown = world.shown.map(each => {
-    Overlay { ..each, during: scaled(each.during, scale), min_hold: each.min_hold * scale }
+    Overlay {
+      ..each,
+      during: scaled(each.during, scale),
+      min_hold: each.min_hold * scale,
+      cues: each.cues.map(cues => cues.map(cue => Cue {
+        ..cue,
+        during: scaled(cue.during, scale),
+      })),
+    }
   })
 
   costs = MoveCosts {
@@ -36,22 +44,41 @@ fn real_outcome(world: World, scale: Int) -> Outcome {
   plan = overlays.plan(timeline, shown, costs) catch refusal { return :refused(refusal.overlay) }
   var ways = List<Way?>()
   for index, track in plan.tracks {
-    var positions = List<Int>()
-    for placement in track.placements {
-      expect placement.during.start == shown[index].during.start + positions.size * scale
-      expect placement.rect == shown[index].positions[placement.position]
-      positions.grow_by((placement.during.end - placement.during.start) / scale, placement.position)
-    }
-
     expect track.cost % scale == 0
-    ways.push(Way {
-      cost: Int(track.cost / scale),
-      moves: max(track.placements.size - 1, 0),
-      positions,
-    })
+    ways.push(
+      if shown[index].cues is none {
+        way_by_tick(shown[index], track, scale)
+      } else {
+        way_by_cue(shown[index], track, scale)
+      }
+    )
   }
 
   :placed(ways)
+}
+
+fn way_by_tick(overlay: Overlay, track: Track, scale: Int) -> Way {
+  var positions = List<Int>()
+  for placement in track.placements {
+    expect placement.during.start == overlay.during.start + positions.size * scale
+    expect placement.rect == overlay.positions[placement.position]
+    positions.grow_by((placement.during.end - placement.during.start) / scale, placement.position)
+  }
+
+  Way { cost: Int(track.cost / scale), moves: max(track.placements.size - 1, 0), positions }
+}
+
+fn way_by_cue(overlay: Overlay, track: Track, scale: Int) -> Way {
+  steps = steps_of(overlay)
+  expect track.placements.size == steps.size
+  for at, placement in track.placements {
+    expect placement.during == Span { start: steps[at].start, end: steps[at].end }
+    expect placement.rect == steps[at].rects[placement.position]
+  }
+
+  positions = track.placements.map(placement => Int(placement.position))
+  stays = positions.chunks_by(position => position)
+  Way { cost: Int(track.cost / scale), moves: max(stays.size - 1, 0), positions }
 }
 
 fn scaled(span: Span, scale: Int) -> Span {
@@ -95,4 +122,36 @@ test "hundreds of overlays take their turns by priority, however high or low tha
   world = crowded_world(edit rng, each(20, 300))
   outcome = real_outcome(world, 1)
   expect outcome is :placed(_) and outcome == model_outcome(world, try_every_hold)
+}
+
+test "with cues, each track is the best of all the paths that there are" {
+  var rng = random.new(each(0..1000))
+  var world = cued_world(edit rng, 20, 3, 4)
+
+  // Anything longer has too many paths to try.
+  world.shown.retain(overlay => steps_of(overlay).size <= 7)
+  expect real_outcome(world, 1) == model_outcome(world, try_every_path)
+}
+
+test "with cues, each track is the best on a longer timeline, however fine the clock is" {
+  var rng = random.new(each(0..3000))
+  world = cued_world(edit rng, 10 + rng.below(50), 5, 1 + rng.below(5))
+  expected = model_outcome(world, try_every_hold)
+  for scale in [1, 3, 1 << 50] { expect real_outcome(world, scale) == expected }
+}
+
+test "the random cues are sometimes refused, and often move" {
+  var refusals = 0, moves = 0
+  for seed in 0..200 {
+    var rng = random.new(seed)
+    world = cued_world(edit rng, 40, 5, 3)
+    match real_outcome(world, 1) {
+      :refused(index) => refusals += Int(world.shown[index].cues is not none)
+      :placed(ways) => for index, way in ways {
+        if world.shown[index].cues is not none { moves += way?.moves else 0 }
+      }
+    }
+  }
+
+  expect 10 < refusals < 100 and moves > 200
 }

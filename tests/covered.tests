@@ -2,7 +2,7 @@
 
 import overlays { Cover, MoveCosts, Overlay, Rect, Region, Span, Timeline, Track }
 import random
-import ./worlds { random_world, shared_pixels }
+import ./worlds { cued_world, random_world, shared_pixels }
 
 const ticks = 40
 
@@ -28,7 +28,12 @@ fn runs(passes: fn(Int) -> Bool) -> List<Span> {
 
 test "a plan reports all that it covers, and nothing else" {
   var rng = random.new(each(0..500))
-  world = random_world(edit rng, ticks, 5)
+  world = if each(false, true) {
+    cued_world(edit rng, ticks, 5, 4)
+  } else {
+    random_world(edit rng, ticks, 5)
+  }
+
   plan = overlays.plan(world.timeline, world.shown, world.costs) catch _ { return }
 
   var covers = List<Cover>()

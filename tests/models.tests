@@ -3,35 +3,67 @@
 import overlays { Overlay, Rect, Region }
 import ./worlds { World, shared_pixels }
 
-// A path has a position for each tick that the overlay is shown. `collisions` counts the ticks at
-// which it's over any earlier overlay.
+// A time in which an overlay is on screen and can't move, with what it fills in each position.
+pub data Step { start: Int, end: Int, rects: List<Rect> }
+
+// Each cue is a step. With no list of cues, each tick is.
+pub fn steps_of(overlay: Overlay) -> List<Step> {
+  (during, positions) = (overlay.during, overlay.positions)
+  cues = overlay.cues else return List.filled_by(during.end - during.start, at => {
+    Step { start: during.start + at, end: during.start + at + 1, rects: positions }
+  })
+
+  cues.map(cue => Step {
+    start: cue.during.start,
+    end: cue.during.end,
+    rects: cue.rects else positions,
+  })
+}
+
+// A path has a position for each step. `collisions` counts the ticks at which it's over any earlier
+// overlay.
 pub data Way { collisions: Int = 0, cost: Int, moves: Int, positions: List<Int> }
 
-data Spot { is_taken: Bool, cost: Int }
+data Spot { collisions: Int = 0, cost: Int = 0 }
 
-// One overlay's problem, with ticks counted from its start.
+// One overlay's problem.
 pub type Puzzle {
-  // What's under each position at each tick.
+  steps: List<Step>,
+  // What's under each position in each step.
   covering: List<List<Spot>>,
+  // What it costs to move just before each step.
   move_costs: List<Int>,
   min_hold: Int,
   is_still: Bool,
 }
 
 fn puzzle_for(world: World, overlay: Overlay, taken: [(Int, Rect)]) -> Puzzle {
+  steps = steps_of(overlay)
   var covering = List<List<Spot>>(), move_costs = List<Int>()
-  for tick in overlay.during.start..overlay.during.end {
-    others = taken.filter(each => each.0 == tick)
-    covering.push(overlay.positions.map(rect => Spot {
-      is_taken: others.any(other => shared_pixels(rect, other.1) > 0),
-      cost: world.timeline.regions.sum(region => hidden_weight(region, rect, tick)),
-    }))
+  for at, step in steps {
+    var spots = List.filled(step.rects.size, Spot {})
+    for tick in step.start..step.end {
+      others = taken.filter(each => each.0 == tick)
+      for position, rect in step.rects {
+        spots[position].collisions += Int(others.any(other => shared_pixels(rect, other.1) > 0))
+        spots[position].cost += world.timeline.regions.sum(
+          region => hidden_weight(region, rect, tick)
+        )
+      }
+    }
 
-    is_cut = world.timeline.scene_changes.has(tick)
+    covering.push(spots)
+    is_cut =
+      at > 0 and world.timeline.scene_changes.any(tick => steps[at - 1].end <= tick <= step.start)
     move_costs.push(if is_cut { world.costs.at_scene_change } else { world.costs.mid_scene })
   }
 
-  Puzzle { covering, move_costs, min_hold: overlay.min_hold, is_still: overlay.is_still }
+  Puzzle { steps, covering, move_costs, min_hold: overlay.min_hold, is_still: overlay.is_still }
+}
+
+// Returns how long a stay lasts, if it's for the steps from `first` up to `next`.
+fn Puzzle.stay_length(self, first: Int, next: Int) -> Int {
+  (@steps.get(next)?.start else @steps[next - 1].end) - @steps[first].start
 }
 
 fn hidden_weight(region: Region, rect: Rect, tick: Int) -> Int {
@@ -43,16 +75,21 @@ fn hidden_weight(region: Region, rect: Rect, tick: Int) -> Int {
 // Returns none for a path that moves when it mustn't.
 fn Puzzle.judge(self, positions: [Int]) -> Way? {
   var collisions = 0, cost = 0, moves = 0
-  for tick, position in positions {
-    spot = @covering[tick][position]
-    (collisions, cost) = (collisions + Int(spot.is_taken), cost + spot.cost)
-    if tick > 0 and position != positions[tick - 1] {
-      cost += @move_costs[tick]
+  for step, position in positions {
+    spot = @covering[step][position]
+    (collisions, cost) = (collisions + spot.collisions, cost + spot.cost)
+    if step > 0 and position != positions[step - 1] {
+      cost += @move_costs[step]
       moves += 1
     }
   }
 
-  is_hasty = positions.chunks_by(position => position).any(hold => hold.size < @min_hold)
+  var is_hasty = false, first = 0
+  for hold in positions.chunks_by(position => position) {
+    if @stay_length(first, first + hold.size) < @min_hold { is_hasty = true }
+    first += hold.size
+  }
+
   if moves > 0 and (@is_still or is_hasty) { return none }
   Way { collisions, cost, moves, positions }
 }
@@ -74,12 +111,12 @@ pub fn try_every_path(puzzle: Puzzle) -> Way? {
   paths.filter_map(path => puzzle.judge(path)).min_by(way => way.rank())
 }
 
-// Extends the best path up to each tick by every hold that could follow it.
+// Extends the best path up to each step by every hold that could follow it.
 pub fn try_every_hold(puzzle: Puzzle) -> Way? {
-  ticks = puzzle.covering.size
-  var best = List.filled<Way?>(ticks + 1, none)
+  steps = puzzle.covering.size
+  var best = List.filled<Way?>(steps + 1, none)
   best[0] = Way { cost: 0, moves: 0, positions: [] }
-  for start in 0..ticks {
+  for start in 0..steps {
     before = best[start] else continue
     for position in 0..puzzle.covering[start].size {
       var way = before
@@ -87,18 +124,19 @@ pub fn try_every_hold(puzzle: Puzzle) -> Way? {
         (way.cost, way.moves) = (way.cost + puzzle.move_costs[start], way.moves + 1)
       }
 
-      for end in start + 1..=ticks {
+      for end in start + 1..=steps {
         spot = puzzle.covering[end - 1][position]
-        (way.collisions, way.cost) = (way.collisions + Int(spot.is_taken), way.cost + spot.cost)
+        (way.collisions, way.cost) = (way.collisions + spot.collisions, way.cost + spot.cost)
         way.positions.push(position)
-        if end - start < ticks and (puzzle.is_still or end - start < puzzle.min_hold) { continue }
+        is_hasty = puzzle.stay_length(start, end) < puzzle.min_hold
+        if end - start < steps and (puzzle.is_still or is_hasty) { continue }
         if best[end] is some(rival) and rival.beats(way) { continue }
         best[end] = way
       }
     }
   }
 
-  best[ticks]
+  best[steps]
 }
 
 fn Way.beats(self, other: Way) -> Bool {
@@ -114,8 +152,8 @@ pub fn model_ways(world: World, solve: fn(Puzzle) -> Way?) -> List<Way?> {
     way = solve(puzzle_for(world, overlay, taken)) else panic("it can always keep still")
     ways[index] = way
     if way.collisions > 0 { break }
-    for offset, position in way.positions {
-      taken.push((overlay.during.start + offset, overlay.positions[position]))
+    for at, step in steps_of(overlay) {
+      for tick in step.start..step.end { taken.push((tick, step.rects[way.positions[at]])) }
     }
   }
 

@@ -2,8 +2,8 @@
 
 import overlays { MoveCosts, NoRoom, Overlay, Rect, Span, Timeline }
 import random
-import ./models { model_ways, try_every_hold }
-import ./worlds { World, random_world, shared_pixels }
+import ./models { model_ways, steps_of, try_every_hold }
+import ./worlds { World, cued_world, random_world, shared_pixels }
 
 test "a refusal names an earlier overlay that's really in the way then" {
   var rng = random.new(each(0..500))
@@ -29,12 +29,20 @@ test "a refusal names an earlier overlay that's really in the way then" {
 
 test "a refusal describes the path that collides for the least time" {
   var rng = random.new(each(0..2000))
-  world = random_world(edit rng, 20, 3)
+  world = if each(false, true) {
+    cued_world(edit rng, 20, 3, 4)
+  } else {
+    random_world(edit rng, 20, 3)
+  }
+
   _ = overlays.plan(world.timeline, world.shown, world.costs) catch NoRoom(refusal) {
     ways = model_ways(world, try_every_hold)
     rects = [refusal.overlay, refusal.blocker].map(index => {
       (overlay, way) = (world.shown[index], ways[index] else panic("it never had a turn"))
-      overlay.positions[way.positions[refusal.at - overlay.during.start]]
+      steps = steps_of(overlay)
+      at = steps.find_where(step => step.start <= refusal.at < step.end)
+        else panic("it's off screen")
+      steps[at].rects[way.positions[at]]
     })
 
     expect shared_pixels(rects[0], rects[1]) > 0

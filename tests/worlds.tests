@@ -1,6 +1,6 @@
 // Random inputs on a tiny screen, where things often overlap and costs often tie.
 
-import overlays { MoveCosts, Overlay, Rect, Region, Span, Timeline }
+import overlays { Cue, MoveCosts, Overlay, Rect, Region, Span, Timeline }
 import random { Rng }
 
 pub data World { timeline: Timeline, shown: List<Overlay>, costs: MoveCosts }
@@ -48,6 +48,42 @@ pub fn random_world(edit rng: Rng, ticks: Int, max_positions: Int) -> World {
     timeline,
     shown,
     costs: MoveCosts { mid_scene, at_scene_change: rng.below(mid_scene + 1) },
+  }
+}
+
+// The same, but about two overlays in three have cues, which are up to `longest` ticks long.
+pub fn cued_world(edit rng: Rng, ticks: Int, max_positions: Int, longest: Int) -> World {
+  var world = random_world(edit rng, ticks, max_positions)
+  for edit overlay in world.shown {
+    if rng.below(3) > 0 { overlay.cues = random_cues(edit rng, overlay, longest) }
+  }
+
+  world
+}
+
+// About half of them touch the one before, and half have rectangles of their own.
+fn random_cues(edit rng: Rng, overlay: Overlay, longest: Int) -> List<Cue> {
+  var cues = List<Cue>(), end = overlay.during.start
+  loop {
+    start = end + rng.below(2) * (1 + rng.below(longest))
+    end = start + 1 + rng.below(longest)
+    if end > overlay.during.end { return cues }
+    rects = overlay.positions.map(position => random_part(edit rng, position))
+    cues.push(Cue {
+      during: Span { start, end },
+      rects: if rng.below(2) == 0 { rects } else { none },
+    })
+  }
+}
+
+fn random_part(edit rng: Rng, whole: Rect) -> Rect {
+  (width, height) =
+    (whole.width - rng.below(2) * rng.below(whole.width + 1), 1 + rng.below(whole.height))
+  Rect {
+    x: whole.x + rng.below(whole.width - width + 1),
+    y: whole.y + rng.below(whole.height - height + 1),
+    width,
+    height,
   }
 }
 
