@@ -1,6 +1,6 @@
 // Plans with values from the ends of their types' ranges.
 
-import overlays { MoveCosts, NoRoom, Overlay, Rect, Region, Span, Tick, Timeline }
+import overlays { Cue, MoveCosts, NoRoom, Overlay, Rect, Region, Span, Tick, Timeline }
 import random { Rng }
 
 const ticks: List<Tick> = [
@@ -31,12 +31,25 @@ fn extreme_rect(edit rng: Rng) -> Rect {
   }
 }
 
+// Cuts the time at some of the extreme ticks, and leaves out some of the pieces.
+fn extreme_cues(edit rng: Rng, during: Span) -> List<Cue> {
+  var cues = List<Cue>(), start = during.start
+  for end in ticks {
+    if end <= start or end > during.end or rng.below(4) == 0 { continue }
+    if rng.below(4) > 0 { cues.push(Cue { during: Span { start, end } }) }
+    start = end
+  }
+
+  cues
+}
+
 // Works out what a track costs from each pair of a placement and a region.
 fn itemized_cost(track: overlays.Track, timeline: Timeline, costs: MoveCosts) -> i128 {
   var total: i128 = 0
   for index, placement in track.placements {
-    is_cut = timeline.scene_changes.has(placement.during.start)
-    if index > 0 {
+    if track.placements.get(index - 1) is some(before) and before.position != placement.position {
+      is_cut =
+        timeline.scene_changes.any(tick => before.during.end <= tick <= placement.during.start)
       total += if is_cut { costs.at_scene_change } else { costs.mid_scene }
     }
 
@@ -72,6 +85,10 @@ test "any mix of extreme values gets a refusal, or a plan whose costs add up" {
 
   mid_scene = one_of(edit rng, [0, 1, Int.max_value()])
   costs = MoveCosts { mid_scene, at_scene_change: one_of(edit rng, [0, mid_scene]) }
+  if each(false, true) {
+    for edit overlay in shown { overlay.cues = extreme_cues(edit rng, overlay.during) }
+  }
+
   plan = overlays.plan(timeline, shown, costs) catch NoRoom(refusal) {
     expect shown[refusal.overlay].during.has(refusal.at)
     expect shown[refusal.blocker].during.has(refusal.at)

@@ -1,0 +1,80 @@
+// Plans three hours of captions around a face that's tracked in every frame, on a clock of frames
+// and then of microseconds. It checks that the two plans agree, and says how long each took. It's
+// 3,000 cues unless an argument gives the number, with 90 regions for each.
+
+import overlays { Cue, MoveCosts, Overlay, Rect, Region, Span, Timeline, Track }
+import random
+
+const frames_per_cue = 90
+
+fn frames(start: Int, end: Int, frame: Int) -> Span {
+  Span { start: start * frame, end: end * frame }
+}
+
+fn lecture(cues: Int, frame: Int) -> Timeline {
+  var rng = random.new(1), timeline = Timeline {}, x = 0, y = 0
+  for at in 0..cues * frames_per_cue {
+    if rng.below(200) == 0 {
+      timeline.scene_changes.push(at * frame)
+      (x, y) = (rng.below(1300), rng.below(500))
+    }
+
+    // Now and then there's a figure in its place, which stays for minutes.
+    (x, y) = (x + rng.below(9) - 4, y + rng.below(9) - 4)
+    is_figure = rng.below(1000) == 0
+    timeline.regions.push(Region {
+      rect: Rect { x, y, width: 600, height: 600 },
+      during: frames(at, at + (if is_figure { rng.below(10_000) } else { 1 }), frame),
+    })
+  }
+
+  rng.shuffle(edit timeline.regions)
+  timeline
+}
+
+// Half of the cues are one line of text, each of its own width.
+fn captions(count: Int, frame: Int) -> Overlay {
+  positions = [940, 40, 340, 640].map(y => Rect { x: 360, y, width: 1200, height: 100 })
+  var rng = random.new(2), cues = List<Cue>()
+  for at in 0..count {
+    (start, end) = (at * frames_per_cue, (at + 1) * frames_per_cue - rng.below(2) * rng.below(40))
+    width = 200 + rng.below(1000)
+    line = positions.map(whole => Rect { ..whole, width, height: 50 })
+    cues.push(Cue {
+      during: frames(start, end, frame),
+      rects: if at % 2 == 0 { line } else { none },
+    })
+  }
+
+  during = frames(0, count * frames_per_cue, frame)
+  Overlay { name: "captions", during, positions, min_hold: 125 * frame, cues }
+}
+
+// `frame` is the number of ticks in one.
+fn timed_track(cues: Int, frame: Int) -> Track {
+  (timeline, shown) = (lecture(cues, frame), captions(cues, frame))
+
+  began = Clock.monotonic()
+  costs = MoveCosts { mid_scene: 1000 * frame, at_scene_change: 100 * frame }
+  plan = overlays.plan(timeline, [shown], costs)
+  took = Clock.monotonic() - began
+
+  stays = plan.tracks[0].placements.chunks_by(placement => placement.position).size
+  Console.print(
+    "{cues} cues and {timeline.regions.size} regions at {25 * frame} ticks a second took {took}"
+  )
+  Console.print("{stays} stays and {plan.covers.size} covers")
+  plan.tracks[0]
+}
+
+fn main() {
+  cues = if Env.args() is [arg] { arg.to_int() else panic("give a number of cues") } else { 3000 }
+
+  (coarse, fine) = (timed_track(cues, 1), timed_track(cues, 40_000))
+  if coarse.placements.size != cues { panic("a cue is missing") }
+  if fine.cost != coarse.cost * 40_000
+      or fine.placements.map(each => each.position)
+        != coarse.placements.map(each => each.position) {
+    panic("the clock changed the plan")
+  }
+}
