@@ -1,6 +1,7 @@
 // Places an overlay that has cues, by scoring each cue in each position.
 
-import ./cue_search { CueProblem }
+import ./cue_problem { CueProblem }
+import ./cue_search
 import ./geometry { Rect, Span }
 import ./moves { MovePrices }
 import ./overlay { Cue, Overlay, Placement, Track }

@@ -5,20 +5,12 @@
 // Each later cue adds the same to any stay in one position, so a position only needs to remember
 // the best start that it has been offered.
 
-import ./geometry { Tick }
-import ./moves { MoveCost }
-import ./score { Score }
+part proofs/cue_search
 
-// Cues are given by index, and a run of them leaves out its `end`, as a span does.
-pub data CueProblem {
-  // When each cue starts, and then when the last one ends.
-  times: List<Tick>,
-  min_hold: Int,
-  // The cost of a move after each cue but the last.
-  move_costs: List<MoveCost>,
-  // For each position, what all the cues before each of `times` would score there.
-  totals: List<List<Score>>,
-}
+import ./cue_problem { CueProblem, is_move }
+import ./score { Score }
+import ./tariff { max_rate }
+import ./total { Total, max_int }
 
 // A position for each cue.
 pub data CueRoute { positions: List<Size>, score: Score }
@@ -29,23 +21,59 @@ data Stay { position: Size, start: Size, score: Score }
 // Returns the path with the lowest score. Of paths that tie, it prefers the first position and then
 // the latest start for the last stay, and so on backward.
 pub fn best_route(problem: CueProblem) -> CueRoute {
+  proved require problem.is_steady()
+  claim never panics
+  claim problem.is_path(result.positions)
+  claim result.score.exact() == problem.score_of(result.positions)
+  claim every rival: List<Size> {
+    if problem.is_path(rival) { result.score.exact().is_at_most(problem.score_of(rival)) }
+  }
+
   bests = find_bests(problem)
-  CueRoute { positions: trace_back(bests), score: bests[bests.size - 1].score }
+  positions = trace_back(bests)
+  proof traced_path_is_best(problem, bests, positions, problem.count())
+  proof no_path_beats_best(problem, bests, positions, problem.count())
+  prove every rival: List<Size> {
+    if problem.is_path(rival) {
+      bests[bests.size - 1].score.exact().is_at_most(problem.score_of(rival))
+    }
+  } by {
+    no_path_beats_best(problem, bests, rival, problem.count())
+  }
+
+  CueRoute { positions, score: bests[bests.size - 1].score }
 }
 
 // Finds the best path up to each of the problem's times.
 fn find_bests(problem: CueProblem) -> List<Stay> {
+  proved require problem.is_steady()
+  claim never panics
+  claim result.size == problem.times.size and are_bests(problem, result)
+
   CueProblem { times, min_hold, totals, .. } = problem
   var bests: List<Stay> = [Stay { position: 0, start: 0, score: Score {} }]
   var starts = List.filled<Size>(totals.size, 0), next: Size = 1
   for end in 1..times.size {
+    invariant bests.size == end and are_bests(problem, bests) and are_small(problem, bests)
+    invariant 1 <= next <= end and (next == 1 or times[end - 1] - times[next - 1] >= min_hold)
+    invariant are_best_starts(problem, bests, starts, next)
+
     // A move needs enough time both after it and before it.
     while next < end and times[end] - times[next] >= min_hold {
+      invariant 1 <= next <= end and (next == 1 or times[end] - times[next - 1] >= min_hold)
+      invariant are_best_starts(problem, bests, starts, next)
+
       if times[next] - times[0] >= min_hold { offer_start(problem, bests, next, edit starts) }
       next += 1
     }
 
-    bests.push(best_stay(problem, bests, starts, end))
+    prove every start in 0..end {
+      problem.can_stay(start, end) == (start < next and problem.can_begin(start))
+    }
+
+    stay = best_stay(problem, bests, starts, end)
+    proof bests_are_extended(problem, bests, starts, next, stay)
+    bests.push(stay)
   }
 
   bests
@@ -53,13 +81,30 @@ fn find_bests(problem: CueProblem) -> List<Stay> {
 
 // The later start wins a tie, so that an overlay doesn't move before it has to.
 fn offer_start(problem: CueProblem, bests: [Stay], offered: Size, edit starts: List<Size>) {
+  proved require problem.is_steady() and are_small(problem, bests)
+  proved require offered < bests.size <= problem.count() and problem.can_begin(offered)
+  proved require are_best_starts(problem, bests, starts, offered)
+  claim never panics
+  claim are_best_starts(problem, bests, starts, offered + 1)
+
   for position, edit start in starts {
+    invariant every each in 0..starts.size {
+      is_best_start(problem, bests, each, starts[each], offered + Int(each < position))
+    }
+
     kept = score_of_stay(problem, bests, position, start, offered)
     if score_of_stay(problem, bests, position, offered, offered) <= kept { start = offered }
   }
 }
 
 fn best_stay(problem: CueProblem, bests: [Stay], starts: [Size], end: Int) -> Stay {
+  proved require problem.is_steady() and are_small(problem, bests)
+  proved require end == bests.size <= problem.count() and starts.size == problem.totals.size
+  proved require every start in starts { start < end }
+  claim never panics
+  claim is_lowest(problem, bests, starts, result)
+    and is_possible(problem, result.score.exact(), end)
+
   stays = List.filled_by(starts.size, position => Stay {
     position,
     start: starts[position],
@@ -71,16 +116,40 @@ fn best_stay(problem: CueProblem, bests: [Stay], starts: [Size], end: Int) -> St
 
 // Returns the score of the best path that ends with this stay.
 fn score_of_stay(problem: CueProblem, bests: [Stay], position: Int, start: Int, end: Int) -> Score {
+  proved require problem.is_steady() and are_small(problem, bests)
+  proved require 0 <= position < problem.totals.size
+  proved require 0 <= start < bests.size <= problem.count() and start <= end <= problem.count()
+  claim never panics
+  claim result.exact() == score_with(problem, bests, position, start, end)
+  claim if start < end { is_possible(problem, result.exact(), end) }
+
+  proof total_grows_slowly(problem, position, start, end)
   charged = problem.totals[position][end].minus(problem.totals[position][start])
   if start == 0 { return charged }
   bests[start].score.plus(Score { cost: problem.move_costs[start - 1], moves: 1 }).plus(charged)
 }
 
 fn trace_back(bests: [Stay]) -> List<Size> {
+  spec count = bests.size - 1
+  proved require count >= 1 and every end in 1..bests.size { bests[end].start < end }
+  claim never panics
+  claim result.size == count and is_traced(bests, result, count)
+
   var positions = List.filled<Size>(bests.size - 1, 0), stay = bests[bests.size - 1]
+  spec var end = count
   for cue in reverse 0..positions.size {
+    invariant cue <= end <= count and stay == bests[end] and (cue == 0 or stay.start < cue)
+    invariant every each in 0..cue {
+      position_of(bests, count, each) == position_of(bests, end, each)
+    }
+
+    invariant every each in cue..count { positions[each] == position_of(bests, count, each) }
+
     positions[cue] = stay.position
-    if cue == stay.start { stay = bests[cue] }
+    if cue == stay.start {
+      stay = bests[cue]
+      spec end = cue
+    }
   }
 
   positions

@@ -1,3 +1,6 @@
+import ./geometry { Tick }
+import ./moves { MoveCost }
+
 // Searches cues that start 10 ticks apart, where a move costs 5. Each row has what the cues cost in
 // one position.
 fn route(min_hold: Int, rows: [List<Int>]) -> CueRoute {
