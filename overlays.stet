@@ -44,8 +44,8 @@ pub data Plan {
 pub fn plan(timeline: Timeline, overlays: [Overlay], move_costs: MoveCosts) -> Plan fails NoRoom {
   spec job = rules.Job { timeline, overlays, move_costs }
 
-  // Each overlay is shown for all of its time, in permitted positions that it holds for long
-  // enough. A still one never moves.
+  // Each overlay is shown for all of its time, or else for just its cues, in permitted positions
+  // that it holds for long enough. A still one never moves.
   claim if succeeds { result.tracks.size == overlays.size }
   claim if succeeds {
     every i in 0..overlays.size { rules.keeps_own_rules(overlays[i], result.tracks[i]) }

@@ -1,14 +1,19 @@
 // Places an overlay that has cues, by scoring each cue in each position.
 
-import ./cue_problem { CueProblem }
-import ./cue_search
-import ./geometry { Rect, Span }
+part proofs/cue_placing
+
+import ./cue_problem { CueProblem, is_chargeable, is_move }
+import ./cue_search { CueRoute }
+import ./geometry { Rect, Span, Tick }
 import ./moves { MovePrices }
 import ./overlay { Cue, Overlay, Placement, Track }
-import ./placing { Obstacle }
+import ./placing { Obstacle, is_blocked, time_blocked }
+import ./rules
 import ./score { Score }
 import ./span_index { SpanIndex }
-import ./timeline { Region }
+import ./tariff { max_rate }
+import ./timeline { Region, max_regions }
+import ./total { Total }
 
 // Returns the cheapest track that avoids the obstacles. If none does, it returns one that overlaps
 // them for the least time. `cues` are the overlay's own.
@@ -19,23 +24,64 @@ pub fn best_track(
   obstacles: [Obstacle],
   prices: MovePrices,
 ) -> Track {
-  last = cues.last() else return Track { placements: [], cost: 0 }
+  proved require regions.size <= max_regions and has_cues(overlay, cues)
+  claim never panics
+  claim placing.is_best(overlay, result, regions, obstacles, prices)
+
+  if cues.is_empty() { return Track { placements: [], cost: 0 } }
+
+  problem = problem_for(overlay, cues, regions, obstacles, prices)
+  route = cue_search.best_route(problem)
+  track = track_of(overlay, cues, route)
+  proof best_route_is_best_track(problem, overlay, cues, regions, obstacles, prices, route, track)
+  track
+}
+
+fn track_of(overlay: Overlay, cues: [Cue], route: CueRoute) -> Track {
+  proved require has_cues(overlay, cues) and route.positions.size == cues.size
+  proved require every position in route.positions { position < overlay.positions.size }
+  claim never panics
+  claim takes(overlay, cues, result.placements, route.positions) and result.cost == route.score.cost
+
+  placements = List.filled_by(cues.size, at => place(overlay, cues[at], route.positions[at]))
+  Track { placements, cost: route.score.cost }
+}
+
+fn problem_for(
+  overlay: Overlay,
+  cues: [Cue],
+  regions: [Region],
+  obstacles: [Obstacle],
+  prices: MovePrices,
+) -> CueProblem {
+  proved require regions.size <= max_regions and has_cues(overlay, cues) and cues.size > 0
+  claim never panics
+  claim has_times_of(result, overlay, cues) and has_prices_of(result, cues, prices)
+  claim has_scores_of(result, overlay, cues, regions, obstacles)
+  claim result.is_steady()
+
   nearby = obstacles_by_cue(cues, obstacles)
-  route = cue_search.best_route(CueProblem {
-    times: cues.map(cue => cue.during.start) + [last.during.end],
+  var totals = List<List<Score>>()
+  for position in 0..overlay.positions.size {
+    invariant totals.size == position and every done in 0..position {
+      are_totals_of(totals[done], overlay, cues, done, regions, obstacles)
+    }
+
+    totals.push(totals_in(overlay, cues, position, regions, nearby, proof_only(obstacles)))
+  }
+
+  problem = CueProblem {
+    times: cues.map(cue => cue.during.start) + [cues[cues.size - 1].during.end],
     min_hold: overlay.shortest_hold(),
     move_costs: List.filled_by(
       cues.size - 1,
       at => prices.between(cues[at].during.end, cues[at + 1].during.start),
     ),
-    totals: List.filled_by(overlay.positions.size, position => {
-      placements = cues.map(cue => place(overlay, cue, position))
-      totals_of(placements, overlay.positions[position], regions, nearby)
-    }),
-  })
+    totals,
+  }
 
-  placements = List.filled_by(cues.size, at => place(overlay, cues[at], route.positions[at]))
-  Track { placements, cost: route.score.cost }
+  proof problem_is_steady(problem, overlay, cues, regions, obstacles)
+  problem
 }
 
 fn place(overlay: Overlay, cue: Cue, position: Size) -> Placement {
@@ -43,50 +89,149 @@ fn place(overlay: Overlay, cue: Cue, position: Size) -> Placement {
   Placement { during: cue.during, rect, position }
 }
 
-fn obstacles_by_cue(cues: [Cue], obstacles: [Obstacle]) -> List<List<Obstacle>> {
-  times = SpanIndex.new(obstacles.map(obstacle => obstacle.placement.during))
-  cues.map(cue => times.overlapping(cue.during).map(at => obstacles[at]))
+fn placements_in(overlay: Overlay, cues: [Cue], position: Size) -> List<Placement> {
+  proved require has_cues(overlay, cues) and position < overlay.positions.size
+  claim never panics
+  claim rules.shows_cues(overlay, cues, result) and are_in_order(result)
+  claim every each in result {
+    each.position == position and each.rect.is_inside(overlay.positions[position])
+  }
+
+  proof cues_are_in_order(overlay, cues)
+  cues.map(cue => place(overlay, cue, position))
 }
 
-// Returns the score of the first placement, then of the first two and so on, after that of none.
-// They're all inside `bounds`, and `nearby` has the obstacles that share each one's time.
-fn totals_of(
-  placements: [Placement],
-  bounds: Rect,
+fn obstacles_by_cue(cues: [Cue], obstacles: [Obstacle]) -> List<List<Obstacle>> {
+  claim never panics
+  claim are_nearby(result, cues, obstacles)
+
+  times = SpanIndex.new(obstacles.map(obstacle => obstacle.placement.during))
+  var nearby = List<List<Obstacle>>()
+  for at, cue in cues {
+    invariant are_nearby(nearby, cues[..at], obstacles)
+
+    nearby.push(obstacles_during(cue.during, times, obstacles))
+  }
+
+  nearby
+}
+
+fn obstacles_during(span: Span, times: SpanIndex, obstacles: [Obstacle]) -> List<Obstacle> {
+  proved require times.spans == obstacles.map(obstacle => obstacle.placement.during)
+  claim never panics
+  claim block_the_same(result, obstacles, span)
+
+  times.overlapping(span).map(at => obstacles[at])
+}
+
+// Returns what none of the cues score in this position, then the first, the first two and so on.
+// `nearby` has the obstacles that share each one's time.
+fn totals_in(
+  overlay: Overlay,
+  cues: [Cue],
+  position: Size,
   regions: [Region],
   nearby: [List<Obstacle>],
+  obstacles: ProofOnly<List<Obstacle>>,
 ) -> List<Score> {
-  costs = covering_costs(placements, bounds, regions)
+  proved require regions.size <= max_regions and has_cues(overlay, cues) and cues.size > 0
+  proved require position < overlay.positions.size and are_nearby(nearby, cues, obstacles)
+  claim never panics
+  claim are_totals_of(result, overlay, cues, position, regions, obstacles)
+
+  placements = placements_in(overlay, cues, position)
+  costs = covering_costs(placements, overlay.positions[position], regions)
   var totals: List<Score> = [Score {}]
   for at, placement in placements {
+    invariant are_totals_of(totals, overlay, cues[..at], position, regions, obstacles)
+    invariant is_chargeable(
+      totals[at].exact(),
+      if at == 0 { 0 } else { cues[at - 1].during.end - cues[0].during.start },
+    )
+
     collisions = ticks_blocked(placement, nearby[at])
-    totals.push(totals[at].plus(Score { collisions, cost: costs[at] }))
+    proof nearby_is_enough(nearby[at], obstacles, placement.rect, placement.during)
+    proof cue_is_chargeable(placement.rect, placement.during, regions, obstacles)
+    score = Score { collisions, cost: costs[at] }
+    prove score.exact() == score_in(overlay, cues[at], position, regions, obstacles)
+    totals.push(totals[at].plus(score))
   }
 
   totals
 }
 
-// Returns what each placement pays for what it covers.
+// Returns what each placement pays for what it covers. They're all inside `bounds`.
 fn covering_costs(placements: [Placement], bounds: Rect, regions: [Region]) -> List<i128> {
+  proved require regions.size <= max_regions and are_in_order(placements)
+  proved require every each in placements { each.rect.is_inside(bounds) }
+  claim never panics
+  claim result.size == placements.size and every i in 0..placements.size {
+    result[i] == rules.covering(
+      regions,
+      placements[i].rect,
+      placements[i].during.start,
+      placements[i].during.end,
+    )
+  }
+
   var costs = List.filled<i128>(placements.size, 0)
-  for region in regions {
-    if region.rect.overlaps(bounds) { charge_for(region, placements, edit costs) }
+  for at, region in regions {
+    invariant costs.size == placements.size
+    invariant every cost in costs { 0 <= cost <= at << 94 }
+    invariant every i in 0..placements.size {
+      costs[i] == regions[..at].sum(each => owed(each, placements[i].rect, placements[i].during))
+    }
+
+    if region.rect.overlaps(bounds) {
+      charge_for(region, placements, edit costs)
+    } else {
+      prove every each in placements { owed(region, each.rect, each.during) == 0 } by {
+        nothing_is_owed_outside(region, bounds, each)
+      }
+    }
+  }
+
+  prove every each in placements {
+    regions.sum(region => owed(region, each.rect, each.during))
+      == rules.covering(regions, each.rect, each.during.start, each.during.end)
+  } by {
+    regions_add_up(regions, each.rect, each.during)
   }
 
   costs
 }
 
 fn charge_for(region: Region, placements: [Placement], edit costs: List<i128>) {
+  proved require are_in_order(placements) and costs.size == placements.size
+  proved require every cost in costs { 0 <= cost <= 1 << 124 }
+  claim never panics
+  claim costs.size == placements.size and every i in 0..costs.size {
+    costs[i] == (old costs)[i] + owed(region, placements[i].rect, placements[i].during)
+  }
+
   first = placements.partition_point(each => each.during.end <= region.during.start)
   for at in first..placements.size {
+    invariant costs.size == placements.size and every i in 0..costs.size {
+      costs[i]
+        == (old costs)[i]
+          + if i < at { owed(region, placements[i].rect, placements[i].during) } else { 0 }
+    }
+
     Placement { during, rect, .. } = placements[at]
     if during.start >= region.during.end { break }
+    prove 0 <= owed(region, rect, during) <= 1 << 94
     costs[at] += i128(region.cost_per_tick(rect)) * shared_ticks(region.during, during)
   }
 }
 
 fn ticks_blocked(placement: Placement, obstacles: [Obstacle]) -> Int {
-  placing.blocked_spans(placement.rect, obstacles).sum(span => shared_ticks(span, placement.during))
+  claim never panics
+  claim result
+    == time_blocked(obstacles, placement.rect, placement.during.start, placement.during.end)
+
+  blocked = placing.blocked_spans(placement.rect, obstacles)
+  proof spans_add_up(blocked, obstacles, placement.rect, placement.during)
+  blocked.sum(span => shared_ticks(span, placement.during))
 }
 
 fn shared_ticks(a: Span, b: Span) -> Int { max(min(a.end, b.end) - max(a.start, b.start), 0) }

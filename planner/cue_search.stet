@@ -15,6 +15,15 @@ import ./total { Total, max_int }
 // A position for each cue.
 pub data CueRoute { positions: List<Size>, score: Score }
 
+// It's a path with its true score, and no other path scores less.
+pub spec fn is_best_route(problem: CueProblem, route: CueRoute) -> Bool {
+  problem.is_path(route.positions)
+    and route.score.exact() == problem.score_of(route.positions)
+    and every rival: List<Size> {
+      if problem.is_path(rival) { route.score.exact().is_at_most(problem.score_of(rival)) }
+    }
+}
+
 // The last stay of a path, with the score of the whole path.
 data Stay { position: Size, start: Size, score: Score }
 
@@ -23,11 +32,7 @@ data Stay { position: Size, start: Size, score: Score }
 pub fn best_route(problem: CueProblem) -> CueRoute {
   proved require problem.is_steady()
   claim never panics
-  claim problem.is_path(result.positions)
-  claim result.score.exact() == problem.score_of(result.positions)
-  claim every rival: List<Size> {
-    if problem.is_path(rival) { result.score.exact().is_at_most(problem.score_of(rival)) }
-  }
+  claim is_best_route(problem, result)
 
   bests = find_bests(problem)
   positions = trace_back(bests)

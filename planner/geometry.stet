@@ -42,6 +42,14 @@ pub fn Rect.area(self) -> Int { @width * @height }
 
 pub fn Rect.has(self, x: Int, y: Int) -> Bool { @x <= x < @x + @width and @y <= y < @y + @height }
 
+// They may share edges.
+internal fn Rect.is_inside(self, outer: Rect) -> Bool {
+  outer.x <= @x
+    and outer.y <= @y
+    and @x + @width <= outer.x + outer.width
+    and @y + @height <= outer.y + outer.height
+}
+
 // Rectangles that only touch don't overlap.
 pub fn Rect.overlaps(self, other: Rect) -> Bool {
   claim result == any pixel: (Int, Int) { is_in_both(self, other, pixel) }

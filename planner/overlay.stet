@@ -40,14 +40,7 @@ fn are_within(cues: [Cue], whole: Span) -> Bool {
 
 fn Cue.fits(self, positions: [Rect]) -> Bool {
   rects = @rects else return true
-  rects.size == positions.size and every i in 0..rects.size { is_inside(rects[i], positions[i]) }
-}
-
-fn is_inside(inner: Rect, outer: Rect) -> Bool {
-  outer.x <= inner.x
-    and outer.y <= inner.y
-    and inner.x + inner.width <= outer.x + outer.width
-    and inner.y + inner.height <= outer.y + outer.height
+  rects.size == positions.size and every i in 0..rects.size { rects[i].is_inside(positions[i]) }
 }
 
 // A stay in one place, or one cue. `position` is an index into the overlay's `positions`, and

@@ -43,7 +43,7 @@ pub spec fn score_of(
       each => time_blocked(obstacles, each.rect, each.during.start, each.during.end)
     ),
     cost: rules.cost_of(overlay, placements, regions, prices.scene_changes, prices.costs),
-    moves: max(placements.size - 1, 0),
+    moves: rules.moves_of(overlay, placements),
   }
 }
 
@@ -64,14 +64,14 @@ pub spec fn is_best(
 }
 
 // Returns the cheapest track that avoids the obstacles. If none does, it returns one that overlaps
-// them for the least time.
+// them for the least time. It's for an overlay without cues.
 pub fn best_track(
   overlay: Overlay,
   regions: [Region],
   obstacles: [Obstacle],
   prices: MovePrices,
 ) -> Track {
-  proved require regions.size <= max_regions
+  proved require regions.size <= max_regions and overlay.cues is none
   claim never panics
   claim is_best(overlay, result, regions, obstacles, prices)
 

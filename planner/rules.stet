@@ -2,7 +2,7 @@
 
 import ./geometry { Rect, Span, Tick }
 import ./moves { MoveCosts }
-import ./overlay { Overlay, Placement, Track }
+import ./overlay { Cue, Overlay, Placement, Track }
 import ./timeline { Region, Timeline }
 
 // The placements follow each other with no gaps, from the overlay's start to its end.
@@ -27,14 +27,56 @@ pub spec fn holds_long_enough(overlay: Overlay, track: Track) -> Bool {
   }
 }
 
+// There's one placement for each cue, in order.
+pub spec fn shows_cues(overlay: Overlay, cues: [Cue], placements: [Placement]) -> Bool {
+  placements.size == cues.size
+    and every i in 0..cues.size { shows_cue(overlay, cues[i], placements[i]) }
+}
+
+// It has the cue's time and a permitted position. It fills the cue's rectangle for that position,
+// or else all of the position.
+pub spec fn shows_cue(overlay: Overlay, cue: Cue, placement: Placement) -> Bool {
+  placement.during == cue.during
+    and placement.position < overlay.positions.size
+    and (cue.rects else overlay.positions).get(placement.position) == placement.rect
+}
+
+// The cue at this index is in a different position from the one before it.
+pub spec fn moves_at(placements: [Placement], at: Int) -> Bool {
+  1 <= at < placements.size and placements[at].position != placements[at - 1].position
+}
+
+// Each move comes at least the minimum time after the first cue's start and any earlier move, and
+// that long before the last cue's end.
+pub spec fn stays_long_enough(overlay: Overlay, placements: [Placement]) -> Bool {
+  every at in 1..placements.size {
+    if moves_at(placements, at) {
+      start = placements[at].during.start
+      placements[placements.size - 1].during.end - start >= overlay.min_hold
+        and every earlier in 0..at {
+          if earlier == 0 or moves_at(placements, earlier) {
+            start - placements[earlier].during.start >= overlay.min_hold
+          }
+        }
+    }
+  }
+}
+
 pub spec fn keeps_own_rules(overlay: Overlay, track: Track) -> Bool {
-  is_shown_throughout(overlay, track)
-    and uses_permitted_positions(overlay, track)
-    and holds_long_enough(overlay, track)
-    and (every placement in track.placements {
-      overlay.during.start <= placement.during.start and placement.during.end <= overlay.during.end
-    })
-    and (not overlay.is_still or track.placements.size <= 1)
+  all = track.placements
+  (every placement in all {
+    overlay.during.start <= placement.during.start and placement.during.end <= overlay.during.end
+  })
+    and if overlay.cues is some(cues) {
+      shows_cues(overlay, cues, all)
+        and stays_long_enough(overlay, all)
+        and (not overlay.is_still or every each in all { each.position == all[0].position })
+    } else {
+      is_shown_throughout(overlay, track)
+        and uses_permitted_positions(overlay, track)
+        and holds_long_enough(overlay, track)
+        and (not overlay.is_still or all.size <= 1)
+    }
 }
 
 // It's one of the ways that the overlay could be shown, if nothing else were on the screen.
@@ -58,7 +100,7 @@ pub spec fn covering(regions: [Region], rect: Rect, start: Int, end: Int) -> Int
   range_list(start, end).sum(tick => covering_at(regions, rect, tick))
 }
 
-// Each placement pays for what it covers, and all but the first pay for a move.
+// Each placement pays for what it covers. Without cues, all but the first pay for a move.
 pub spec fn cost_of(
   overlay: Overlay,
   placements: [Placement],
@@ -66,11 +108,39 @@ pub spec fn cost_of(
   scene_changes: [Tick],
   costs: MoveCosts,
 ) -> Int {
+  if overlay.cues is not none {
+    return range_list(0, placements.size)
+      .sum(at => cost_of_cue(placements, at, regions, scene_changes, costs))
+  }
+
   placements.sum(placement => {
     Span { start, end } = placement.during
     move = if start == overlay.during.start { 0 } else { costs.at(scene_changes, start) }
     move + covering(regions, placement.rect, start, end)
   })
+}
+
+pub spec fn cost_of_cue(
+  placements: [Placement],
+  at: Int,
+  regions: [Region],
+  scene_changes: [Tick],
+  costs: MoveCosts,
+) -> Int {
+  if not (0 <= at < placements.size) { return 0 }
+  Span { start, end } = placements[at].during
+  move = if moves_at(placements, at) {
+    costs.between(scene_changes, placements[at - 1].during.end, start)
+  } else {
+    0
+  }
+
+  move + covering(regions, placements[at].rect, start, end)
+}
+
+pub spec fn moves_of(overlay: Overlay, placements: [Placement]) -> Int {
+  if overlay.cues is none { return max(placements.size - 1, 0) }
+  range_list(0, placements.size).count(at => moves_at(placements, at))
 }
 
 // There's a tick at which both are shown and share a pixel.
@@ -122,7 +192,8 @@ pub spec fn Job.is_cheapest(self, tracks: [Track], index: Int) -> Bool {
   @is_open(tracks, index, track) and track.cost == @cost(overlay, track) and every rival: Track {
     if @is_open(tracks, index, rival) {
       track.cost < @cost(overlay, rival)
-        or (track.cost == @cost(overlay, rival) and track.placements.size <= rival.placements.size)
+        or (track.cost == @cost(overlay, rival)
+          and moves_of(overlay, track.placements) <= moves_of(overlay, rival.placements))
     }
   }
 }

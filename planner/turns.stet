@@ -9,7 +9,7 @@ import ./overlay { Overlay, Placement, Track }
 import ./placing { Collision, Obstacle }
 import ./rules { Job, goes_before }
 import ./span_index { SpanIndex }
-import ./timeline { Region, Timeline }
+import ./timeline { Region, Timeline, max_regions }
 
 // Every path that an overlay may take runs into one that was placed before it. The path that does
 // so for the least time meets `blocker` at the tick `at`. Both overlays are given by index and by
@@ -102,6 +102,10 @@ fn best_track(
   obstacles: [Obstacle],
   prices: MovePrices,
 ) -> Track {
+  proved require regions.size <= max_regions
+  claim never panics
+  claim placing.is_best(overlay, result, regions, obstacles, prices)
+
   cues = overlay.cues else return placing.best_track(overlay, regions, obstacles, prices)
   cue_placing.best_track(overlay, cues, regions, obstacles, prices)
 }

@@ -17,7 +17,8 @@ spec fn is_problem_of(
   regions: [Region],
   obstacles: [Obstacle],
 ) -> Bool {
-  problem.during == overlay.during
+  overlay.cues is none
+    and problem.during == overlay.during
     and problem.min_hold == overlay.shortest_hold()
     and problem.tariffs.size == overlay.positions.size
     and every i in 0..overlay.positions.size {

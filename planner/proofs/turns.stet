@@ -44,9 +44,13 @@ spec fn cost_the_same(nearby: [Region], all: [Region], span: Span) -> Bool {
 
 // These are all that the search needs to know of the timeline, to place this overlay.
 spec fn is_view_of(job: Job, overlay: Overlay, regions: [Region], prices: MovePrices) -> Bool {
-  cost_the_same(regions, job.timeline.regions, overlay.during) and every tick: Tick {
-    prices.cost_at(tick) == job.move_costs.at(job.timeline.scene_changes, tick)
-  }
+  cost_the_same(regions, job.timeline.regions, overlay.during)
+    and (every tick: Tick {
+      prices.cost_at(tick) == job.move_costs.at(job.timeline.scene_changes, tick)
+    })
+    and every from: Tick, to: Tick {
+      prices.cost_between(from, to) == job.move_costs.between(job.timeline.scene_changes, from, to)
+    }
 }
 
 spec fn misses_all(placements: [Placement], obstacles: [Obstacle]) -> Bool {
@@ -115,6 +119,14 @@ proof fn costs_agree(
     rules.covering(regions, each.rect, each.during.start, each.during.end)
       == rules.covering(job.timeline.regions, each.rect, each.during.start, each.during.end)
   }
+
+  // Without this step, the proof takes an importer a long search.
+  prove every at in 0..path.placements.size {
+    rules.cost_of_cue(path.placements, at, regions, prices.scene_changes, prices.costs)
+      == rules.cost_of_cue(
+        path.placements, at, job.timeline.regions, job.timeline.scene_changes, job.move_costs,
+      )
+  }
 }
 
 proof fn missing_all_takes_no_time(placements: [Placement], obstacles: [Obstacle]) {
@@ -179,7 +191,8 @@ proof fn track_is_cheapest(
     if job.is_open(placed, index, rival) {
       track.cost < job.cost(overlay, rival)
         or (track.cost == job.cost(overlay, rival)
-          and track.placements.size <= rival.placements.size)
+          and rules.moves_of(overlay, track.placements)
+            <= rules.moves_of(overlay, rival.placements))
     }
   } by {
     missing_all_takes_no_time(rival.placements, obstacles)
@@ -266,17 +279,45 @@ proof fn own_place_is_room(job: Job, tracks: [Track], index: Int) {
   overlay = job.overlays[index]
   if overlay.positions.find_where(rect => rules.is_reserved(job.overlays, index, rect))
       is some(at) {
-    placement = Placement {
-      during: overlay.during,
-      rect: overlay.positions[at],
-      position: Size(at),
+    prove every other in 0..tracks.size {
+      if goes_before(job.overlays, other, index) {
+        is_in_own_positions(job.overlays[other], tracks[other])
+      }
+    } by {
+      path_is_in_own_positions(job.overlays[other], tracks[other])
     }
 
-    still = Track {
-      placements: if overlay.during.length() == 0 { [] } else { [placement] },
-      cost: 0,
-    }
-
+    still = still_track(overlay, Size(at))
     prove job.is_open(tracks, index, still)
   }
+}
+
+spec fn is_in_own_positions(overlay: Overlay, track: Track) -> Bool {
+  every each in track.placements {
+    each.position < overlay.positions.size and each.rect.is_inside(overlay.positions[each.position])
+  }
+}
+
+proof fn path_is_in_own_positions(overlay: Overlay, track: Track) {
+  require rules.keeps_own_rules(overlay, track)
+  claim is_in_own_positions(overlay, track)
+}
+
+spec fn still_track(overlay: Overlay, position: Size) -> Track {
+  require position < overlay.positions.size
+  claim rules.is_path(overlay, result)
+  claim every each in result.placements { each.rect.is_inside(overlay.positions[position]) }
+
+  if overlay.cues is some(cues) {
+    placements = cues.map(cue => Placement {
+      during: cue.during,
+      rect: (cue.rects else overlay.positions)[position],
+      position,
+    })
+
+    return Track { placements, cost: 0 }
+  }
+
+  placement = Placement { during: overlay.during, rect: overlay.positions[position], position }
+  Track { placements: if overlay.during.length() == 0 { [] } else { [placement] }, cost: 0 }
 }

@@ -1,0 +1,330 @@
+// Why the search's score for a path through the cues is the one that the rules give it.
+
+part of cue_placing
+
+spec fn has_cues(overlay: Overlay, cues: [Cue]) -> Bool {
+  overlay.cues is some(own) and own == cues
+}
+
+spec fn are_in_order(placements: [Placement]) -> Bool {
+  every j in 0..placements.size {
+    every i in 0..j { placements[i].during.end <= placements[j].during.start }
+  }
+}
+
+// What the cue adds to a path that has it in this position, apart from any move.
+spec fn score_in(
+  overlay: Overlay,
+  cue: Cue,
+  position: Int,
+  regions: [Region],
+  obstacles: [Obstacle],
+) -> Total {
+  rect = (cue.rects else overlay.positions).get(position) else return Total {}
+  score_under(rect, cue.during, regions, obstacles)
+}
+
+spec fn score_under(rect: Rect, during: Span, regions: [Region], obstacles: [Obstacle]) -> Total {
+  Total {
+    collisions: time_blocked(obstacles, rect, during.start, during.end),
+    cost: rules.covering(regions, rect, during.start, during.end),
+  }
+}
+
+spec fn are_totals_of(
+  totals: [Score],
+  overlay: Overlay,
+  cues: [Cue],
+  position: Int,
+  regions: [Region],
+  obstacles: [Obstacle],
+) -> Bool {
+  totals.size == cues.size + 1 and totals[0] == Score {} and every at in 0..cues.size {
+    totals[at + 1].exact().minus(totals[at].exact())
+      == score_in(overlay, cues[at], position, regions, obstacles)
+  }
+}
+
+spec fn has_times_of(problem: CueProblem, overlay: Overlay, cues: [Cue]) -> Bool {
+  has_cues(overlay, cues)
+    and problem.count() == cues.size
+    and problem.totals.size == overlay.positions.size
+    and problem.min_hold == overlay.shortest_hold()
+    and problem.times[cues.size] == cues[cues.size - 1].during.end
+    and every at in 0..cues.size { problem.times[at] == cues[at].during.start }
+}
+
+spec fn has_prices_of(problem: CueProblem, cues: [Cue], prices: MovePrices) -> Bool {
+  problem.count() == cues.size and every at in 1..cues.size {
+    problem.move_costs[at - 1]
+      == prices.cost_between(cues[at - 1].during.end, cues[at].during.start)
+  }
+}
+
+spec fn has_scores_of(
+  problem: CueProblem,
+  overlay: Overlay,
+  cues: [Cue],
+  regions: [Region],
+  obstacles: [Obstacle],
+) -> Bool {
+  every position in 0..problem.totals.size {
+    are_totals_of(problem.totals[position], overlay, cues, position, regions, obstacles)
+  }
+}
+
+// The placements show the cues in these positions.
+spec fn takes(overlay: Overlay, cues: [Cue], placements: [Placement], positions: [Size]) -> Bool {
+  rules.shows_cues(overlay, cues, placements)
+    and positions.size == cues.size
+    and every at in 0..cues.size { placements[at].position == positions[at] }
+}
+
+spec fn block_the_same(nearby: [Obstacle], all: [Obstacle], span: Span) -> Bool {
+  every rect: Rect {
+    every tick in span.start..span.end {
+      is_blocked(nearby, rect, tick) == is_blocked(all, rect, tick)
+    }
+  }
+}
+
+spec fn are_nearby(nearby: [List<Obstacle>], cues: [Cue], all: [Obstacle]) -> Bool {
+  nearby.size == cues.size
+    and every at in 0..cues.size { block_the_same(nearby[at], all, cues[at].during) }
+}
+
+// What one region adds to the cost of filling `rect` for this time.
+spec fn owed(region: Region, rect: Rect, during: Span) -> Int {
+  claim 0 <= result <= 1 << 94
+
+  region.hidden_weight(rect) * shared_ticks(region.during, during)
+}
+
+proof fn cues_are_in_order(overlay: Overlay, cues: [Cue]) {
+  require has_cues(overlay, cues)
+  claim every j in 0..cues.size {
+    every i in 0..j { cues[i].during.end <= cues[j].during.start }
+  }
+}
+
+proof fn nothing_is_owed_outside(region: Region, bounds: Rect, placement: Placement) {
+  require placement.rect.is_inside(bounds), not region.rect.overlaps(bounds)
+  claim owed(region, placement.rect, placement.during) == 0
+
+  prove region.cost_per_tick(placement.rect) == 0
+}
+
+proof fn regions_add_up(regions: [Region], rect: Rect, during: Span) {
+  claim regions.sum(region => owed(region, rect, during))
+    == rules.covering(regions, rect, during.start, during.end)
+  decreases during.end - during.start
+
+  if during.start < during.end {
+    shorter = Span { start: during.start, end: during.end - 1 }
+    regions_add_up(regions, rect, shorter)
+    prove every region in regions {
+      owed(region, rect, during)
+        == owed(region, rect, shorter)
+          + if region.during.start <= shorter.end < region.during.end {
+            region.hidden_weight(rect)
+          } else {
+            0
+          }
+    }
+
+    prove regions.sum(region => owed(region, rect, during))
+      == regions.sum(region => owed(region, rect, shorter))
+        + rules.covering_at(regions, rect, shorter.end)
+  }
+}
+
+proof fn spans_add_up(blocked: [Span], obstacles: [Obstacle], rect: Rect, during: Span) {
+  require rules.is_in_order_with_gaps(blocked)
+  require every tick: Tick {
+    rules.includes(blocked, tick) == is_blocked(obstacles, rect, tick)
+  }
+
+  claim blocked.sum(span => shared_ticks(span, during))
+    == time_blocked(obstacles, rect, during.start, during.end)
+  decreases during.end - during.start
+
+  if during.start < during.end {
+    shorter = Span { start: during.start, end: during.end - 1 }
+    spans_add_up(blocked, obstacles, rect, shorter)
+    tick_counts_once(blocked, during, shorter)
+  }
+}
+
+proof fn tick_counts_once(spans: [Span], during: Span, shorter: Span) {
+  require rules.is_in_order_with_gaps(spans),
+    shorter.start == during.start,
+    shorter.end == during.end - 1
+  claim spans.sum(span => shared_ticks(span, during))
+    == spans.sum(span => shared_ticks(span, shorter)) + Int(rules.includes(spans, shorter.end))
+  decreases spans.size
+
+  if spans.size > 0 { tick_counts_once(spans[..spans.size - 1], during, shorter) }
+}
+
+proof fn nearby_is_enough(nearby: [Obstacle], all: [Obstacle], rect: Rect, during: Span) {
+  require block_the_same(nearby, all, during)
+  claim time_blocked(nearby, rect, during.start, during.end)
+    == time_blocked(all, rect, during.start, during.end)
+}
+
+proof fn cue_is_chargeable(rect: Rect, during: Span, regions: [Region], obstacles: [Obstacle]) {
+  require regions.size <= max_regions
+  claim is_chargeable(score_under(rect, during, regions, obstacles), during.end - during.start)
+  decreases during.end - during.start
+
+  if during.start < during.end {
+    cue_is_chargeable(rect, Span { start: during.start, end: during.end - 1 }, regions, obstacles)
+  }
+}
+
+proof fn problem_is_steady(
+  problem: CueProblem,
+  overlay: Overlay,
+  cues: [Cue],
+  regions: [Region],
+  obstacles: [Obstacle],
+) {
+  require regions.size <= max_regions, has_times_of(problem, overlay, cues)
+  require has_scores_of(problem, overlay, cues, regions, obstacles)
+  claim problem.is_steady()
+
+  cues_are_in_order(overlay, cues)
+  prove every position in 0..problem.totals.size {
+    every at in 0..cues.size {
+      is_chargeable(problem.charged(position, at, at + 1), problem.time(at + 1) - problem.time(at))
+    }
+  } by {
+    cue_is_chargeable(
+      (cues[at].rects else overlay.positions)[position],
+      cues[at].during,
+      regions,
+      obstacles,
+    )
+  }
+}
+
+proof fn paths_agree(
+  problem: CueProblem,
+  overlay: Overlay,
+  cues: [Cue],
+  track: Track,
+  positions: [Size],
+) {
+  require has_times_of(problem, overlay, cues), takes(overlay, cues, track.placements, positions)
+  claim problem.is_path(positions) == rules.is_path(overlay, track)
+
+  all = track.placements
+  cues_are_in_order(overlay, cues)
+  prove every at in 0..cues.size { is_move(positions, at) == rules.moves_at(all, at) }
+  if overlay.is_still {
+    prove problem.holds_until(positions, cues.size)
+      == every at in 1..cues.size { not is_move(positions, at) }
+    never_moving_is_still(all)
+  } else {
+    prove every at in 0..cues.size { problem.time(at) == all[at].during.start }
+    prove problem.holds_until(positions, cues.size) == rules.stays_long_enough(overlay, all)
+  }
+}
+
+proof fn never_moving_is_still(placements: [Placement]) {
+  claim (every at in 1..placements.size { not rules.moves_at(placements, at) })
+    == every each in placements { each.position == placements[0].position }
+}
+
+proof fn scores_agree(
+  problem: CueProblem,
+  overlay: Overlay,
+  cues: [Cue],
+  regions: [Region],
+  obstacles: [Obstacle],
+  prices: MovePrices,
+  placements: [Placement],
+  positions: [Size],
+) {
+  require has_times_of(problem, overlay, cues), has_prices_of(problem, cues, prices)
+  require has_scores_of(problem, overlay, cues, regions, obstacles),
+    takes(overlay, cues, placements, positions)
+  claim problem.score_of(positions)
+    == placing.score_of(overlay, placements, regions, obstacles, prices)
+
+  prove every at in 0..cues.size {
+    problem.charged(positions[at], at, at + 1)
+      == score_under(placements[at].rect, placements[at].during, regions, obstacles)
+  }
+
+  scores_agree_until(problem, regions, obstacles, prices, placements, positions, cues.size)
+}
+
+proof fn scores_agree_until(
+  problem: CueProblem,
+  regions: [Region],
+  obstacles: [Obstacle],
+  prices: MovePrices,
+  placements: [Placement],
+  positions: [Size],
+  end: Int,
+) {
+  require 0 <= end <= placements.size, placements.size == positions.size == problem.count()
+  require every at in 0..placements.size {
+    placements[at].position == positions[at]
+      and problem.charged(positions[at], at, at + 1)
+        == score_under(placements[at].rect, placements[at].during, regions, obstacles)
+  }
+
+  require every at in 1..placements.size {
+    problem.move_costs[at - 1]
+      == prices.cost_between(placements[at - 1].during.end, placements[at].during.start)
+  }
+
+  claim problem.score_until(positions, end) == Total {
+    collisions: placements[..end].sum(
+      each => time_blocked(obstacles, each.rect, each.during.start, each.during.end)
+    ),
+    cost: range_list(0, end)
+      .sum(at => rules.cost_of_cue(placements, at, regions, prices.scene_changes, prices.costs)),
+    moves: range_list(0, end).count(at => rules.moves_at(placements, at)),
+  }
+
+  decreases end
+
+  if end > 0 {
+    scores_agree_until(problem, regions, obstacles, prices, placements, positions, end - 1)
+  }
+}
+
+proof fn best_route_is_best_track(
+  problem: CueProblem,
+  overlay: Overlay,
+  cues: [Cue],
+  regions: [Region],
+  obstacles: [Obstacle],
+  prices: MovePrices,
+  route: CueRoute,
+  track: Track,
+) {
+  require has_times_of(problem, overlay, cues), has_prices_of(problem, cues, prices)
+  require has_scores_of(problem, overlay, cues, regions, obstacles),
+    cue_search.is_best_route(problem, route)
+  require takes(overlay, cues, track.placements, route.positions), track.cost == route.score.cost
+  claim placing.is_best(overlay, track, regions, obstacles, prices)
+
+  paths_agree(problem, overlay, cues, track, route.positions)
+  scores_agree(
+    problem, overlay, cues, regions, obstacles, prices, track.placements, route.positions,
+  )
+  prove every rival: Track {
+    if rules.is_path(overlay, rival) {
+      route.score.exact()
+        .is_at_most(placing.score_of(overlay, rival.placements, regions, obstacles, prices))
+    }
+  } by {
+    positions = rival.placements.map(each => each.position)
+    paths_agree(problem, overlay, cues, rival, positions)
+    scores_agree(problem, overlay, cues, regions, obstacles, prices, rival.placements, positions)
+  }
+}
