@@ -51,6 +51,15 @@ pub fn plan(timeline: Timeline, overlays: [Overlay], move_costs: MoveCosts) -> P
     every i in 0..overlays.size { rules.keeps_own_rules(overlays[i], result.tracks[i]) }
   }
 
+  // Nothing strays outside its position. A cue is drawn for exactly its time, and never moves while
+  // it's being read.
+  claim if succeeds {
+    every i in 0..overlays.size {
+      rules.is_in_own_positions(overlays[i], result.tracks[i])
+        and rules.is_drawn_for_its_cues(overlays[i], result.tracks[i])
+    }
+  }
+
   // No two overlays ever overlap.
   claim if succeeds { rules.all_stay_apart(result.tracks) }
 
@@ -88,6 +97,14 @@ pub fn plan(timeline: Timeline, overlays: [Overlay], move_costs: MoveCosts) -> P
 
   region_times = SpanIndex.new(timeline.regions.map(region => region.during))
   tracks = turns.place_all(timeline, region_times, overlays, move_costs)
+  prove every i in 0..overlays.size {
+    rules.is_in_own_positions(overlays[i], tracks[i])
+      and rules.is_drawn_for_its_cues(overlays[i], tracks[i])
+  } by {
+    rules.path_is_in_own_positions(overlays[i], tracks[i])
+    rules.path_is_drawn_for_its_cues(overlays[i], tracks[i])
+  }
+
   covers = coverage.find_covers(tracks, timeline.regions, region_times)
   Plan { tracks, covered: coverage.covered_spans(covers), covers }
 }

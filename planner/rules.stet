@@ -79,6 +79,38 @@ pub spec fn keeps_own_rules(overlay: Overlay, track: Track) -> Bool {
     }
 }
 
+// No pixel that it fills is outside the position that it's in.
+pub spec fn is_in_own_positions(overlay: Overlay, track: Track) -> Bool {
+  every each in track.placements {
+    each.position < overlay.positions.size and every x: Int, y: Int {
+      if each.rect.has(x, y) { overlay.positions[each.position].has(x, y) }
+    }
+  }
+}
+
+// What a viewer sees: something during each cue, which doesn't move, and nothing at any other time.
+pub spec fn is_drawn_for_its_cues(overlay: Overlay, track: Track) -> Bool {
+  cues = overlay.cues else return true
+  (every tick: Tick {
+    (track.rect_at(tick) is not none) == any cue in cues { cue.during.has(tick) }
+  })
+    and every cue in cues {
+      every tick: Tick {
+        if cue.during.has(tick) { track.rect_at(tick) == track.rect_at(cue.during.start) }
+      }
+    }
+}
+
+pub proof fn path_is_in_own_positions(overlay: Overlay, track: Track) {
+  require keeps_own_rules(overlay, track)
+  claim is_in_own_positions(overlay, track)
+}
+
+pub proof fn path_is_drawn_for_its_cues(overlay: Overlay, track: Track) {
+  require keeps_own_rules(overlay, track)
+  claim is_drawn_for_its_cues(overlay, track)
+}
+
 // It's one of the ways that the overlay could be shown, if nothing else were on the screen.
 pub spec fn is_path(overlay: Overlay, track: Track) -> Bool {
   keeps_own_rules(overlay, track)

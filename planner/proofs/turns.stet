@@ -48,9 +48,13 @@ spec fn is_view_of(job: Job, overlay: Overlay, regions: [Region], prices: MovePr
     and (every tick: Tick {
       prices.cost_at(tick) == job.move_costs.at(job.timeline.scene_changes, tick)
     })
-    and every from: Tick, to: Tick {
-      prices.cost_between(from, to) == job.move_costs.between(job.timeline.scene_changes, from, to)
-    }
+    and have_same_gap_prices(job, prices)
+}
+
+spec fn have_same_gap_prices(job: Job, prices: MovePrices) -> Bool {
+  every from: Tick, to: Tick {
+    prices.cost_between(from, to) == job.move_costs.between(job.timeline.scene_changes, from, to)
+  }
 }
 
 spec fn misses_all(placements: [Placement], obstacles: [Obstacle]) -> Bool {
@@ -120,12 +124,33 @@ proof fn costs_agree(
       == rules.covering(job.timeline.regions, each.rect, each.during.start, each.during.end)
   }
 
+  if overlay.cues is not none {
+    cue_costs_agree(job, overlay, regions, prices, path.placements)
+  }
+}
+
+proof fn cue_costs_agree(
+  job: Job,
+  overlay: Overlay,
+  regions: [Region],
+  prices: MovePrices,
+  placements: [Placement],
+) {
+  spec timeline = job.timeline
+
+  require overlay.cues is not none, have_same_gap_prices(job, prices)
+  require every each in placements {
+    rules.covering(regions, each.rect, each.during.start, each.during.end)
+      == rules.covering(timeline.regions, each.rect, each.during.start, each.during.end)
+  }
+
+  claim rules.cost_of(overlay, placements, timeline.regions, timeline.scene_changes, job.move_costs)
+    == rules.cost_of(overlay, placements, regions, prices.scene_changes, prices.costs)
+
   // Without this step, the proof takes an importer a long search.
-  prove every at in 0..path.placements.size {
-    rules.cost_of_cue(path.placements, at, regions, prices.scene_changes, prices.costs)
-      == rules.cost_of_cue(
-        path.placements, at, job.timeline.regions, job.timeline.scene_changes, job.move_costs,
-      )
+  prove every at in 0..placements.size {
+    rules.cost_of_cue(placements, at, timeline.regions, timeline.scene_changes, job.move_costs)
+      == rules.cost_of_cue(placements, at, regions, prices.scene_changes, prices.costs)
   }
 }
 
@@ -279,34 +304,48 @@ proof fn own_place_is_room(job: Job, tracks: [Track], index: Int) {
   overlay = job.overlays[index]
   if overlay.positions.find_where(rect => rules.is_reserved(job.overlays, index, rect))
       is some(at) {
+    still = still_track(overlay, Size(at))
     prove every other in 0..tracks.size {
-      if goes_before(job.overlays, other, index) {
-        is_in_own_positions(job.overlays[other], tracks[other])
-      }
+      if goes_before(job.overlays, other, index) { rules.stay_apart(still, tracks[other]) }
     } by {
-      path_is_in_own_positions(job.overlays[other], tracks[other])
+      own_place_is_clear(overlay, Size(at), still, job.overlays[other], tracks[other])
     }
 
-    still = still_track(overlay, Size(at))
     prove job.is_open(tracks, index, still)
   }
 }
 
-spec fn is_in_own_positions(overlay: Overlay, track: Track) -> Bool {
-  every each in track.placements {
-    each.position < overlay.positions.size and each.rect.is_inside(overlay.positions[each.position])
-  }
-}
+proof fn own_place_is_clear(
+  overlay: Overlay,
+  position: Size,
+  still: Track,
+  other: Overlay,
+  track: Track,
+) {
+  require position < overlay.positions.size
+  require rules.keeps_own_rules(overlay, still), rules.keeps_own_rules(other, track)
+  require every each in still.placements { each.position == position }
+  require not other.during.overlaps(overlay.during)
+    or every rect in other.positions { not overlay.positions[position].overlaps(rect) }
+  claim rules.stay_apart(still, track)
 
-proof fn path_is_in_own_positions(overlay: Overlay, track: Track) {
-  require rules.keeps_own_rules(overlay, track)
-  claim is_in_own_positions(overlay, track)
+  rules.path_is_in_own_positions(overlay, still)
+  rules.path_is_in_own_positions(other, track)
+
+  // Without this step, the proof comes close to taking an importer a long search.
+  prove every a in still.placements {
+    every b in track.placements {
+      if a.rect.overlaps(b.rect) {
+        overlay.positions[position].overlaps(other.positions[b.position])
+      }
+    }
+  }
 }
 
 spec fn still_track(overlay: Overlay, position: Size) -> Track {
   require position < overlay.positions.size
   claim rules.is_path(overlay, result)
-  claim every each in result.placements { each.rect.is_inside(overlay.positions[position]) }
+  claim every each in result.placements { each.position == position }
 
   if overlay.cues is some(cues) {
     placements = cues.map(cue => Placement {
