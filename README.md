@@ -54,6 +54,68 @@ y = 20 from 250 to 500
 
 [demo/main.stet](demo/main.stet) is a longer program to start from, with three overlays.
 
+### A track of captions
+
+Give an overlay `cues`, and it's only on screen during those. It moves between cues and never within
+one, and other overlays can use its gaps.
+
+```stet
+import video/overlays { Cue, MoveCosts, Overlay, Rect, Region, Span, Timeline }
+
+fn main() {
+  bottom = Rect { x: 290, y: 620, width: 700, height: 80 }
+  top = Rect { ..bottom, y: 20 }
+  title = Rect { x: 340, y: 30, width: 600, height: 60 }
+  figure = Rect { x: 400, y: 630, width: 300, height: 60 }
+
+  timeline = Timeline {
+    regions: [
+      Region { rect: title, during: Span { start: 0, end: 200 } },
+      Region { rect: figure, during: Span { start: 300, end: 500 }, weight: 500 },
+    ],
+    scene_changes: [250],
+  }
+
+  // A cue of one line only fills half of each position.
+  one_line: List<Rect> = [Rect { ..bottom, y: 660, height: 40 }, Rect { ..top, height: 40 }]
+  captions = Overlay {
+    name: "captions",
+    during: Span { start: 0, end: 500 },
+    positions: [bottom, top],
+    min_hold: 125,
+    cues: [
+      Cue { during: Span { start: 10, end: 120 } },
+      Cue { during: Span { start: 120, end: 230 }, rects: one_line },
+      Cue { during: Span { start: 270, end: 380 } },
+      Cue { during: Span { start: 400, end: 480 }, rects: one_line },
+    ],
+  }
+
+  plan = overlays.plan(timeline, [captions], MoveCosts { mid_scene: 5000, at_scene_change: 500 })
+  for placement in plan.tracks[0].placements {
+    (rect, during) = (placement.rect, placement.during)
+    Console.print("{rect.height} high at y = {rect.y} from {during.start} to {during.end}")
+  }
+
+  Console.print("the track costs {plan.tracks[0].cost}")
+}
+```
+```text
+80 high at y = 620 from 10 to 120
+40 high at y = 660 from 120 to 230
+80 high at y = 20 from 270 to 380
+40 high at y = 20 from 400 to 480
+the track costs 500
+```
+
+- A cue in a different position from the one before is a move, however long the gap. A change of
+  size alone isn't. The move has the scene-change price if a scene changes anywhere from the earlier
+  cue's end to this cue's start, both included.
+- `min_hold` applies to each *stay*, which is a run of cues in one position. A stay lasts from its
+  first cue's start until the next stay begins, gaps included, and the last one ends with the last
+  cue.
+- The track has one placement for each cue, in order.
+
 ### What goes in
 
 Time is in whole *ticks*, of any unit that you like. Use frames if moves have to land on frames. A
@@ -68,18 +130,21 @@ Time is in whole *ticks*, of any unit that you like. Use frames if moves have to
 | `Overlay.min_hold` | The least time that it stays in each position, the first and last included. If it's shown for less than that, it doesn't move. |
 | `Overlay.is_still` | If true, it keeps one position. |
 | `Overlay.priority` | A higher one is placed first. Equals go in the order that they're listed. |
+| `Overlay.cues` | If there's a list, the only times when it's on screen. With an empty list, it never is. |
+| `Cue.rects` | If there's a list, what the cue fills in each of the overlay's positions, in the same order. Otherwise it fills the whole position. |
 
 The types enforce these limits, and building a value that breaks one panics, so check outside data
 first. A span can't end before it starts, an overlay needs a position, and a move can't cost more at
 a scene change than elsewhere. Lengths, weights and costs can't be negative. Ticks are within ±2^61,
 coordinates and sizes within ±2^31, and weights up to 2^32. A timeline has at most 500 million
-regions.
+regions. A cue can't be empty or reach outside its overlay's time. Cues come in order, and may touch
+but not overlap. A cue with `rects` needs one for each position, lying inside that position.
 
 ### What comes out
 
 | Field | Meaning |
 |-|-|
-| `Plan.tracks` | A `Track` for each overlay, in the order that you gave them. It has the `placements` and their `cost`, and `rect_at(tick)` says where to draw the overlay. |
+| `Plan.tracks` | A `Track` for each overlay, in the order that you gave them. It has the `placements` and their `cost`, and `rect_at(tick)` says where to draw the overlay, or gives none if it's off screen. |
 | `Plan.covered` | The spans in which something important stays covered. |
 | `Plan.covers` | The same in detail: which `overlay` covers which `region`, and `during` what span. |
 

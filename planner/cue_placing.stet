@@ -60,14 +60,14 @@ fn problem_for(
   claim has_scores_of(result, overlay, cues, regions, obstacles)
   claim result.is_steady()
 
-  nearby = obstacles_by_cue(cues, obstacles)
+  obstacle_times = SpanIndex.new(obstacles.map(obstacle => obstacle.placement.during))
   var totals = List<List<Score>>()
   for position in 0..overlay.positions.size {
     invariant totals.size == position and every done in 0..position {
       are_totals_of(totals[done], overlay, cues, done, regions, obstacles)
     }
 
-    totals.push(totals_in(overlay, cues, position, regions, nearby, proof_only(obstacles)))
+    totals.push(totals_in(overlay, cues, position, regions, obstacles, obstacle_times))
   }
 
   problem = CueProblem {
@@ -94,26 +94,11 @@ fn placements_in(overlay: Overlay, cues: [Cue], position: Size) -> List<Placemen
   claim never panics
   claim rules.shows_cues(overlay, cues, result) and are_in_order(result)
   claim every each in result {
-    each.position == position and each.rect.is_inside(overlay.positions[position])
+    each.position == position and lies_in(each.rect, overlay.positions[position])
   }
 
   proof cues_are_in_order(overlay, cues)
   cues.map(cue => place(overlay, cue, position))
-}
-
-fn obstacles_by_cue(cues: [Cue], obstacles: [Obstacle]) -> List<List<Obstacle>> {
-  claim never panics
-  claim are_nearby(result, cues, obstacles)
-
-  times = SpanIndex.new(obstacles.map(obstacle => obstacle.placement.during))
-  var nearby = List<List<Obstacle>>()
-  for at, cue in cues {
-    invariant are_nearby(nearby, cues[..at], obstacles)
-
-    nearby.push(obstacles_during(cue.during, times, obstacles))
-  }
-
-  nearby
 }
 
 fn obstacles_during(span: Span, times: SpanIndex, obstacles: [Obstacle]) -> List<Obstacle> {
@@ -125,17 +110,17 @@ fn obstacles_during(span: Span, times: SpanIndex, obstacles: [Obstacle]) -> List
 }
 
 // Returns what none of the cues score in this position, then the first, the first two and so on.
-// `nearby` has the obstacles that share each one's time.
 fn totals_in(
   overlay: Overlay,
   cues: [Cue],
   position: Size,
   regions: [Region],
-  nearby: [List<Obstacle>],
-  obstacles: ProofOnly<List<Obstacle>>,
+  obstacles: [Obstacle],
+  obstacle_times: SpanIndex,
 ) -> List<Score> {
   proved require regions.size <= max_regions and has_cues(overlay, cues) and cues.size > 0
-  proved require position < overlay.positions.size and are_nearby(nearby, cues, obstacles)
+  proved require position < overlay.positions.size
+  proved require obstacle_times.spans == obstacles.map(obstacle => obstacle.placement.during)
   claim never panics
   claim are_totals_of(result, overlay, cues, position, regions, obstacles)
 
@@ -149,10 +134,10 @@ fn totals_in(
       if at == 0 { 0 } else { cues[at - 1].during.end - cues[0].during.start },
     )
 
-    collisions = ticks_blocked(placement, nearby[at])
-    proof nearby_is_enough(nearby[at], obstacles, placement.rect, placement.during)
+    nearby = obstacles_during(placement.during, obstacle_times, obstacles)
+    proof nearby_is_enough(nearby, obstacles, placement.rect, placement.during)
     proof cue_is_chargeable(placement.rect, placement.during, regions, obstacles)
-    score = Score { collisions, cost: costs[at] }
+    score = Score { collisions: ticks_blocked(placement, nearby), cost: costs[at] }
     prove score.exact() == score_in(overlay, cues[at], position, regions, obstacles)
     totals.push(totals[at].plus(score))
   }
@@ -163,7 +148,7 @@ fn totals_in(
 // Returns what each placement pays for what it covers. They're all inside `bounds`.
 fn covering_costs(placements: [Placement], bounds: Rect, regions: [Region]) -> List<i128> {
   proved require regions.size <= max_regions and are_in_order(placements)
-  proved require every each in placements { each.rect.is_inside(bounds) }
+  proved require every each in placements { lies_in(each.rect, bounds) }
   claim never panics
   claim result.size == placements.size and every i in 0..placements.size {
     result[i] == rules.covering(
@@ -224,14 +209,14 @@ fn charge_for(region: Region, placements: [Placement], edit costs: List<i128>) {
   }
 }
 
-fn ticks_blocked(placement: Placement, obstacles: [Obstacle]) -> Int {
+fn ticks_blocked(placement: Placement, obstacles: [Obstacle]) -> i128 {
   claim never panics
   claim result
     == time_blocked(obstacles, placement.rect, placement.during.start, placement.during.end)
 
   blocked = placing.blocked_spans(placement.rect, obstacles)
   proof spans_add_up(blocked, obstacles, placement.rect, placement.during)
-  blocked.sum(span => shared_ticks(span, placement.during))
+  blocked.sum(span => i128(shared_ticks(span, placement.during)))
 }
 
 fn shared_ticks(a: Span, b: Span) -> Int { max(min(a.end, b.end) - max(a.start, b.start), 0) }

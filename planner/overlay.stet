@@ -26,13 +26,11 @@ pub data Overlay {
   cues: List<Cue>? = none,
 }
   where positions.size > 0,
-    if cues is some(all) { are_in_order(all) },
+    if cues is some(all) {
+      every i in 1..all.size { all[i - 1].during.end <= all[i].during.start }
+    },
     if cues is some(all) { are_within(all, during) },
     if cues is some(all) { all.all(cue => cue.fits(positions)) }
-
-fn are_in_order(cues: [Cue]) -> Bool {
-  every i in 1..cues.size { cues[i - 1].during.end <= cues[i].during.start }
-}
 
 fn are_within(cues: [Cue], whole: Span) -> Bool {
   cues.all(cue => whole.start <= cue.during.start and cue.during.end <= whole.end)

@@ -3,10 +3,22 @@
 set -eu
 . test/importing.inc
 
-# Prints the README's block in this language.
-block() { sed -n "/^\`\`\`$1\$/,/^\`\`\`\$/p" "$package/README.md" | grep -v '^```'; }
+# `block stet 2` prints the README's second block in that language.
+block() {
+  awk -v fence="\`\`\`$1" -v wanted="$2" '
+    $0 == "```" { is_inside = 0 }
+    is_inside { print }
+    $0 == fence { is_inside = ++seen == wanted }
+  ' "$package/README.md"
+}
 
-block stet > src/main.stet
-block text > expected.txt
+block stet 1 > src/main.stet
+block text 1 > expected.txt
 release
+out/main | diff expected.txt -
+
+# The track of cues isn't released afresh, so it can reuse the package's proofs from above.
+block stet 2 > src/main.stet
+block text 2 > expected.txt
+stet release
 out/main | diff expected.txt -

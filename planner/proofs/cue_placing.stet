@@ -12,6 +12,13 @@ spec fn are_in_order(placements: [Placement]) -> Bool {
   }
 }
 
+// A precondition can't call `Rect.is_inside`, since an importer's proofs don't know that it
+// returns.
+spec fn lies_in(inner: Rect, outer: Rect) -> Bool {
+  outer.x <= inner.x <= inner.x + inner.width <= outer.x + outer.width
+    and outer.y <= inner.y <= inner.y + inner.height <= outer.y + outer.height
+}
+
 // What the cue adds to a path that has it in this position, apart from any move.
 spec fn score_in(
   overlay: Overlay,
@@ -88,16 +95,13 @@ spec fn block_the_same(nearby: [Obstacle], all: [Obstacle], span: Span) -> Bool 
   }
 }
 
-spec fn are_nearby(nearby: [List<Obstacle>], cues: [Cue], all: [Obstacle]) -> Bool {
-  nearby.size == cues.size
-    and every at in 0..cues.size { block_the_same(nearby[at], all, cues[at].during) }
-}
+spec fn time_shared(a: Span, b: Span) -> Int { max(min(a.end, b.end) - max(a.start, b.start), 0) }
 
 // What one region adds to the cost of filling `rect` for this time.
 spec fn owed(region: Region, rect: Rect, during: Span) -> Int {
   claim 0 <= result <= 1 << 94
 
-  region.hidden_weight(rect) * shared_ticks(region.during, during)
+  region.hidden_weight(rect) * time_shared(region.during, during)
 }
 
 proof fn cues_are_in_order(overlay: Overlay, cues: [Cue]) {
@@ -108,7 +112,7 @@ proof fn cues_are_in_order(overlay: Overlay, cues: [Cue]) {
 }
 
 proof fn nothing_is_owed_outside(region: Region, bounds: Rect, placement: Placement) {
-  require placement.rect.is_inside(bounds), not region.rect.overlaps(bounds)
+  require lies_in(placement.rect, bounds), not region.rect.overlaps(bounds)
   claim owed(region, placement.rect, placement.during) == 0
 
   prove region.cost_per_tick(placement.rect) == 0
@@ -144,7 +148,7 @@ proof fn spans_add_up(blocked: [Span], obstacles: [Obstacle], rect: Rect, during
     rules.includes(blocked, tick) == is_blocked(obstacles, rect, tick)
   }
 
-  claim blocked.sum(span => shared_ticks(span, during))
+  claim blocked.sum(span => time_shared(span, during))
     == time_blocked(obstacles, rect, during.start, during.end)
   decreases during.end - during.start
 
@@ -159,8 +163,8 @@ proof fn tick_counts_once(spans: [Span], during: Span, shorter: Span) {
   require rules.is_in_order_with_gaps(spans),
     shorter.start == during.start,
     shorter.end == during.end - 1
-  claim spans.sum(span => shared_ticks(span, during))
-    == spans.sum(span => shared_ticks(span, shorter)) + Int(rules.includes(spans, shorter.end))
+  claim spans.sum(span => time_shared(span, during))
+    == spans.sum(span => time_shared(span, shorter)) + Int(rules.includes(spans, shorter.end))
   decreases spans.size
 
   if spans.size > 0 { tick_counts_once(spans[..spans.size - 1], during, shorter) }
