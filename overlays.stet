@@ -101,7 +101,6 @@ pub fn plan(timeline: Timeline, overlays: [Overlay], move_costs: MoveCosts) -> P
     rules.is_in_own_positions(overlays[i], tracks[i])
       and rules.is_drawn_for_its_cues(overlays[i], tracks[i])
   } by {
-    rules.path_is_in_own_positions(overlays[i], tracks[i])
     rules.path_is_drawn_for_its_cues(overlays[i], tracks[i])
   }
 

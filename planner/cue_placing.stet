@@ -97,7 +97,6 @@ fn placements_in(overlay: Overlay, cues: [Cue], position: Size) -> List<Placemen
     each.position == position and lies_in(each.rect, overlay.positions[position])
   }
 
-  proof cues_are_in_order(overlay, cues)
   cues.map(cue => place(overlay, cue, position))
 }
 
@@ -135,10 +134,8 @@ fn totals_in(
     )
 
     nearby = obstacles_during(placement.during, obstacle_times, obstacles)
-    proof nearby_is_enough(nearby, obstacles, placement.rect, placement.during)
     proof cue_is_chargeable(placement.rect, placement.during, regions, obstacles)
     score = Score { collisions: ticks_blocked(placement, nearby), cost: costs[at] }
-    prove score.exact() == score_in(overlay, cues[at], position, regions, obstacles)
     totals.push(totals[at].plus(score))
   }
 
@@ -161,19 +158,12 @@ fn covering_costs(placements: [Placement], bounds: Rect, regions: [Region]) -> L
 
   var costs = List.filled<i128>(placements.size, 0)
   for at, region in regions {
-    invariant costs.size == placements.size
     invariant every cost in costs { 0 <= cost <= at << 94 }
     invariant every i in 0..placements.size {
       costs[i] == regions[..at].sum(each => owed(each, placements[i].rect, placements[i].during))
     }
 
-    if region.rect.overlaps(bounds) {
-      charge_for(region, placements, edit costs)
-    } else {
-      prove every each in placements { owed(region, each.rect, each.during) == 0 } by {
-        nothing_is_owed_outside(region, bounds, each)
-      }
-    }
+    if region.rect.overlaps(bounds) { charge_for(region, placements, edit costs) }
   }
 
   prove every each in placements {
@@ -196,15 +186,8 @@ fn charge_for(region: Region, placements: [Placement], edit costs: List<i128>) {
 
   first = placements.partition_point(each => each.during.end <= region.during.start)
   for at in first..placements.size {
-    invariant costs.size == placements.size and every i in 0..costs.size {
-      costs[i]
-        == (old costs)[i]
-          + if i < at { owed(region, placements[i].rect, placements[i].during) } else { 0 }
-    }
-
     Placement { during, rect, .. } = placements[at]
     if during.start >= region.during.end { break }
-    prove 0 <= owed(region, rect, during) <= 1 << 94
     costs[at] += i128(region.cost_per_tick(rect)) * shared_ticks(region.during, during)
   }
 }

@@ -38,6 +38,8 @@ pub fn best_route(problem: CueProblem) -> CueRoute {
   positions = trace_back(bests)
   proof traced_path_is_best(problem, bests, positions, problem.count())
   proof no_path_beats_best(problem, bests, positions, problem.count())
+
+  // What bounds the traced path from below bounds every other path too.
   prove every rival: List<Size> {
     if problem.is_path(rival) {
       bests[bests.size - 1].score.exact().is_at_most(problem.score_of(rival))
@@ -59,21 +61,17 @@ fn find_bests(problem: CueProblem) -> List<Stay> {
   var bests: List<Stay> = [Stay { position: 0, start: 0, score: Score {} }]
   var starts = List.filled<Size>(totals.size, 0), next: Size = 1
   for end in 1..times.size {
+    // `bests` has the best path up to each earlier cue.
     invariant bests.size == end and are_bests(problem, bests) and are_small(problem, bests)
     invariant 1 <= next <= end and (next == 1 or times[end - 1] - times[next - 1] >= min_hold)
+
+    // Each position has the best of the starts before `next`.
     invariant are_best_starts(problem, bests, starts, next)
 
     // A move needs enough time both after it and before it.
     while next < end and times[end] - times[next] >= min_hold {
-      invariant 1 <= next <= end and (next == 1 or times[end] - times[next - 1] >= min_hold)
-      invariant are_best_starts(problem, bests, starts, next)
-
       if times[next] - times[0] >= min_hold { offer_start(problem, bests, next, edit starts) }
       next += 1
-    }
-
-    prove every start in 0..end {
-      problem.can_stay(start, end) == (start < next and problem.can_begin(start))
     }
 
     stay = best_stay(problem, bests, starts, end)

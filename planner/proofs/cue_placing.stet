@@ -111,13 +111,6 @@ proof fn cues_are_in_order(overlay: Overlay, cues: [Cue]) {
   }
 }
 
-proof fn nothing_is_owed_outside(region: Region, bounds: Rect, placement: Placement) {
-  require lies_in(placement.rect, bounds), not region.rect.overlaps(bounds)
-  claim owed(region, placement.rect, placement.during) == 0
-
-  prove region.cost_per_tick(placement.rect) == 0
-}
-
 proof fn regions_add_up(regions: [Region], rect: Rect, during: Span) {
   claim regions.sum(region => owed(region, rect, during))
     == rules.covering(regions, rect, during.start, during.end)
@@ -135,10 +128,6 @@ proof fn regions_add_up(regions: [Region], rect: Rect, during: Span) {
             0
           }
     }
-
-    prove regions.sum(region => owed(region, rect, during))
-      == regions.sum(region => owed(region, rect, shorter))
-        + rules.covering_at(regions, rect, shorter.end)
   }
 }
 
@@ -170,12 +159,6 @@ proof fn tick_counts_once(spans: [Span], during: Span, shorter: Span) {
   if spans.size > 0 { tick_counts_once(spans[..spans.size - 1], during, shorter) }
 }
 
-proof fn nearby_is_enough(nearby: [Obstacle], all: [Obstacle], rect: Rect, during: Span) {
-  require block_the_same(nearby, all, during)
-  claim time_blocked(nearby, rect, during.start, during.end)
-    == time_blocked(all, rect, during.start, during.end)
-}
-
 proof fn cue_is_chargeable(rect: Rect, during: Span, regions: [Region], obstacles: [Obstacle]) {
   require regions.size <= max_regions
   claim is_chargeable(score_under(rect, during, regions, obstacles), during.end - during.start)
@@ -197,7 +180,6 @@ proof fn problem_is_steady(
   require has_scores_of(problem, overlay, cues, regions, obstacles)
   claim problem.is_steady()
 
-  cues_are_in_order(overlay, cues)
   prove every position in 0..problem.totals.size {
     every at in 0..cues.size {
       is_chargeable(problem.charged(position, at, at + 1), problem.time(at + 1) - problem.time(at))
@@ -226,8 +208,6 @@ proof fn paths_agree(
   cues_are_in_order(overlay, cues)
   prove every at in 0..cues.size { is_move(positions, at) == rules.moves_at(all, at) }
   if overlay.is_still {
-    prove problem.holds_until(positions, cues.size)
-      == every at in 1..cues.size { not is_move(positions, at) }
     never_moving_is_still(all)
   } else {
     prove every at in 0..cues.size { problem.time(at) == all[at].during.start }
@@ -317,7 +297,6 @@ proof fn best_route_is_best_track(
   require takes(overlay, cues, track.placements, route.positions), track.cost == route.score.cost
   claim placing.is_best(overlay, track, regions, obstacles, prices)
 
-  paths_agree(problem, overlay, cues, track, route.positions)
   scores_agree(
     problem, overlay, cues, regions, obstacles, prices, track.placements, route.positions,
   )

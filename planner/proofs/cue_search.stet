@@ -169,9 +169,6 @@ proof fn no_path_beats_best(problem: CueProblem, bests: [Stay], positions: [Size
   start = stay_start(positions, end - 1)
   if start > 0 { no_path_beats_best(problem, bests, positions, start) }
   stay_adds_up(problem, positions, start, end)
-  prove problem.can_stay(start, end)
-  prove bests[end].score.exact()
-    .is_at_most(score_with(problem, bests, positions[start], start, end))
 }
 
 proof fn traced_path_is_best(problem: CueProblem, bests: [Stay], positions: [Size], end: Int) {
@@ -183,8 +180,6 @@ proof fn traced_path_is_best(problem: CueProblem, bests: [Stay], positions: [Siz
   decreases end
 
   start = bests[end].start
-  prove is_best(problem, bests, bests[end], end)
-  prove every cue in start..end { positions[cue] == bests[end].position }
   if start > 0 { traced_path_is_best(problem, bests, positions, start) }
   stay_adds_up(problem, positions, start, end)
 }

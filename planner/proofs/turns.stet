@@ -287,6 +287,8 @@ proof fn refusal_is_right(
   }
 
   collision_times_agree(job, tracks, index, obstacles, track)
+
+  // Collisions count before cost, so the best track has the fewest.
   prove every rival: Track {
     if rules.is_path(overlay, rival) {
       job.time_colliding(tracks, index, track) <= job.time_colliding(tracks, index, rival)
@@ -310,8 +312,6 @@ proof fn own_place_is_room(job: Job, tracks: [Track], index: Int) {
     } by {
       own_place_is_clear(overlay, Size(at), still, job.overlays[other], tracks[other])
     }
-
-    prove job.is_open(tracks, index, still)
   }
 }
 
@@ -328,9 +328,6 @@ proof fn own_place_is_clear(
   require not other.during.overlaps(overlay.during)
     or every rect in other.positions { not overlay.positions[position].overlaps(rect) }
   claim rules.stay_apart(still, track)
-
-  rules.path_is_in_own_positions(overlay, still)
-  rules.path_is_in_own_positions(other, track)
 
   // Without this step, the proof comes close to taking an importer a long search.
   prove every a in still.placements {
