@@ -1,7 +1,9 @@
 # Notes
 
 ## Open questions
-None.
+- **Do 270,000 regions have to take under a second if they all last for many minutes?** I took them
+  to be mostly brief, as a tracker's are, and met the second with regions of up to a minute or so.
+  Longer ones are planned exactly but more slowly, and README.md gives the times.
 
 ## Rules that must always hold
 An overlay's time on screen is its cues if it has a list of them, and otherwise all of its time. A

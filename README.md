@@ -157,14 +157,19 @@ usually helps to place them first.
 
 The search is exact, and jumps from one change to the next. Three hours of video in microseconds,
 with a million regions and 5,400 overlays of 3 to 25 positions, takes under 2 s and about 250 MB
-([test/long_video.stet](test/long_video.stet)). Two things take far longer:
+([test/long_video.stet](test/long_video.stet)). Three hours of captions, with 3,000 cues, 4
+positions and 270,000 regions, takes about 0.15 s and 50 MB, in frames or in microseconds
+([test/long_captions.stet](test/long_captions.stet)). Three things take far longer:
 - **Hundreds of positions.** An overlay's time grows with its number of positions times the number
   of changes under them. 500 among 100,000 regions took 13 s and 500 MB.
 - **A fine clock, if an overlay has to move about once every `min_hold` for a long time.** Time and
   memory can then grow with the square of the length. In microseconds, 2,000 such slides took 0.6 s
   and 190 MB, and 8,000 took 9 s and 3 GB. In frames, 8,000 took 0.1 s
   ([test/steady_slides.stet](test/steady_slides.stet)), since the search never takes more steps
-  than there are ticks. So use frames if you can.
+  than there are ticks. So use frames if you can. An overlay with cues doesn't have this problem.
+- **Very many regions that each last through hundreds of cues.** Time grows with the number of pairs
+  of a cue and a region that share some time. Those captions took 0.25 s when all 270,000 regions
+  lasted a minute, 1.5 s and 400 MB at ten minutes, and 5 s or more when they lasted to the end.
 
 ## What's proved, and what isn't
 
@@ -174,8 +179,12 @@ allow.
 
 Proved of every plan that's returned:
 - No two overlays overlap.
-- Each overlay is shown for all of its time and no more, and only in its permitted positions.
-- An overlay that moves holds each position for at least its minimum time.
+- An overlay without cues is shown for all of its time and no more, and only in its permitted
+  positions.
+- An overlay with cues has one placement for each, in order, with the cue's time. It fills a
+  permitted position, or the cue's rectangle for one, which lies inside it. `rect_at` gives one
+  rectangle throughout each cue, and none at any other time.
+- If an overlay moves, each of its stays lasts at least its minimum time.
 - A still overlay never moves.
 - Each path is the cheapest of all that stay clear of the overlays before it, and none that's as
   cheap has fewer moves. Those before it are the ones with a higher priority, and the equals that
@@ -204,9 +213,9 @@ Checked at run time:
 - The limits on the types, as you build each value.
 
 Only tested:
-- How ties are settled. Whole plans are compared with two slow models on over 5,000 random
-  timelines, some with dozens of positions or hundreds of overlays. One model tries every possible
-  path.
+- How ties are settled. Whole plans are compared with two slow models on over 9,000 random
+  timelines, some with cues, dozens of positions or hundreds of overlays. One model tries every
+  possible path.
 - The wording of `NoRoom`'s message.
 - That a program which imports the package can be released, even one that says `must not panic`.
-  Scripts in test/ release two, including the example above.
+  Scripts in test/ release three, including both examples above.
