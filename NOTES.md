@@ -1,14 +1,16 @@
 # Notes
 
 ## Open questions
-- **Do 270,000 regions have to take under a second if they all last for many minutes?** I took them
-  to be mostly brief, as a tracker's are, and met the second with regions of up to a minute or so.
-  Longer ones are planned exactly but more slowly, and README.md gives the times.
+- **Should a pin be able to overrule `min_hold` or `is_still`?** Two pins to different positions can
+  ask for a move that those forbid. I kept rules 3 and 4 as well as the pins, so the call is refused.
+  The refusal is a `NoRoom` whose blocker is the overlay itself, since a new kind of failure would
+  make programs that pin nothing change.
 
 ## Rules that must always hold
 An overlay's time on screen is its cues if it has a list of them, and otherwise all of its time. A
 *stay* is a run of cues in one position, or without cues, one placement. It lasts until the next
-stay begins, gaps included, and the last one ends with the last placement.
+stay begins, gaps included, and the last one ends with the last placement. A *path* keeps rules 2
+to 4, and all of the overlay's pins.
 
 1. Two overlays never overlap on screen.
 2. An overlay is shown for exactly its time on screen, and only in positions that I permitted. A cue
@@ -21,6 +23,9 @@ stay begins, gaps included, and the last one ends with the last placement.
 6. I'm told exactly when something important stays covered.
 7. Planning never panics or runs forever on values that the types allow.
 8. A program that imports the package can be released, even one that may not panic.
+9. No plan shows a pinned cue in any other position.
+10. Pinning a cue to the position that the plan already gave it leaves the whole plan as it was.
+11. A call with no pins gets the answer that it got before there were pins, as quickly.
 
 ## Other rules
 - Of paths that tie on cost and on moves, the last stay takes the position that's listed first, and
@@ -29,7 +34,12 @@ stay begins, gaps included, and the last one ends with the last placement.
   shown for longer.
 - If an overlay has no room, the whole call fails. No overlay is dropped or shortened, and the
   earlier ones aren't moved to make room, even if another position would cost them no more.
+- A pin doesn't push an earlier overlay aside. If one is in the pinned cue's way, the call fails.
+- If an overlay's pins can't all be kept, and an earlier overlay is in its way too, the refusal is
+  about the pins.
 - The search is always exact, and nothing is refused for being slow.
+- The one-second target for 270,000 regions is for brief ones. Long ones may take the times that
+  README.md gives.
 - Between its cues an overlay covers nothing, pays nothing, and meets no other overlay.
 - A cue in another position than the cue before is a move, however long the gap, and a change of
   size alone isn't. It has the scene-change price if a scene changes anywhere from the earlier cue's
