@@ -9,6 +9,8 @@ pub data Cue {
   during: Span,
   // What it fills in each of the overlay's positions. With no list, it fills the whole position.
   rects: List<Rect>? = none,
+  // The position that it has to take, as an index into the overlay's `positions`.
+  pin: Size? = none,
 } where during.start < during.end
 
 // Something to show over the picture.
@@ -37,6 +39,7 @@ fn are_within(cues: [Cue], whole: Span) -> Bool {
 }
 
 fn Cue.fits(self, positions: [Rect]) -> Bool {
+  if @pin is some(position) and position >= positions.size { return false }
   rects = @rects else return true
   rects.size == positions.size and every i in 0..rects.size { rects[i].is_inside(positions[i]) }
 }

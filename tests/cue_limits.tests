@@ -7,15 +7,18 @@ import tasks
 const low = Rect { x: 0, y: 80, width: 100, height: 20 }
 const high = Rect { x: 0, y: 0, width: 100, height: 20 }
 
-fn captions(times: [(Int, Int)], rects: List<Rect>? = none) -> Overlay {
-  cues = times.map(((start, end)) => Cue { during: Span { start, end }, rects })
+fn captions(times: [(Int, Int)], rects: List<Rect>? = none, pin: Int? = none) -> Overlay {
+  cues = times.map(((start, end)) => {
+    Cue { during: Span { start, end }, rects, pin: pin.map(position => Size(position)) }
+  })
+
   Overlay { name: "captions", during: Span { start: 0, end: 100 }, positions: [low, high], cues }
 }
 
 // Building a value outside its type's limits panics.
-fn is_refused(times: List<(Int, Int)>, rects: List<Rect>? = none) -> Bool {
+fn is_refused(times: List<(Int, Int)>, rects: List<Rect>? = none, pin: Int? = none) -> Bool {
   sim.allow_panics(1)
-  _ = tasks.isolated(() => captions(times, rects)) catch _ { return true }
+  _ = tasks.isolated(() => captions(times, rects, pin)) catch _ { return true }
   false
 }
 
@@ -51,4 +54,10 @@ test "a cue's rectangle is refused if any edge is outside its own position" {
 test "a cue's rectangle may have no area, but still has to be inside" {
   expect not is_refused([(0, 10)], [low, Rect { ..high, x: 100, width: 0 }])
   expect is_refused([(0, 10)], [low, Rect { ..high, x: 101, width: 0 }])
+}
+
+test "a pin is refused unless the overlay has that position" {
+  rects: List<Rect>? = if each(false, true) { [low, high] } else { none }
+  for pin in [0, 1] { expect not is_refused([(0, 10)], rects, pin) }
+  expect is_refused([(0, 10)], rects, each(2, -1, 1 << 56))
 }
