@@ -2,7 +2,7 @@
 
 part proofs/cue_placing
 
-import ./cue_problem { CueProblem, is_chargeable, is_move }
+import ./cue_problem { CueProblem, is_chargeable, is_move, pin_penalty }
 import ./cue_search { CueRoute }
 import ./geometry { Rect, Span, Tick }
 import ./moves { MovePrices }
@@ -15,26 +15,38 @@ import ./tariff { max_rate }
 import ./timeline { Region, max_regions }
 import ./total { Total }
 
-// Returns the cheapest track that avoids the obstacles. If none does, it returns one that overlaps
-// them for the least time. `cues` are the overlay's own.
+// The overlay can't move enough to keep all its pins. A track that breaks the fewest breaks the pin
+// of the cue that starts at `at`.
+pub data BrokenPin { at: Tick }
+
+// Returns the cheapest track that keeps the pins and avoids the obstacles. If none avoids them, it
+// returns one that overlaps them for the least time. `cues` are the overlay's own.
 pub fn best_track(
   overlay: Overlay,
   cues: [Cue],
   regions: [Region],
   obstacles: [Obstacle],
   prices: MovePrices,
-) -> Track {
+) -> Track fails BrokenPin {
   proved require regions.size <= max_regions and has_cues(overlay, cues)
   claim never panics
-  claim placing.is_best(overlay, result, regions, obstacles, prices)
+  claim if succeeds { placing.is_best(overlay, result, regions, obstacles, prices) }
 
   if cues.is_empty() { return Track { placements: [], cost: 0 } }
 
   problem = problem_for(overlay, cues, regions, obstacles, prices)
   route = cue_search.best_route(problem)
   track = track_of(overlay, cues, route)
+  for at, cue in cues {
+    if is_pinned_elsewhere(cue, route.positions[at]) { fail BrokenPin { at: cue.during.start } }
+  }
+
   proof best_route_is_best_track(problem, overlay, cues, regions, obstacles, prices, route, track)
   track
+}
+
+fn is_pinned_elsewhere(cue: Cue, position: Size) -> Bool {
+  cue.pin is some(pinned) and pinned != position
 }
 
 fn track_of(overlay: Overlay, cues: [Cue], route: CueRoute) -> Track {
@@ -135,7 +147,8 @@ fn totals_in(
 
     nearby = obstacles_during(placement.during, obstacle_times, obstacles)
     proof cue_is_chargeable(placement.rect, placement.during, regions, obstacles)
-    score = Score { collisions: ticks_blocked(placement, nearby), cost: costs[at] }
+    penalty = if is_pinned_elsewhere(cues[at], position) { pin_penalty } else { 0 }
+    score = Score { collisions: penalty + ticks_blocked(placement, nearby), cost: costs[at] }
     totals.push(totals[at].plus(score))
   }
 

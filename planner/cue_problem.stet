@@ -6,6 +6,10 @@ import ./score { Score }
 import ./tariff { max_rate }
 import ./total { Total }
 
+// Breaking a pin counts as this many collisions, which is more than there are ticks. So the best
+// path breaks as few pins as it can, whatever it runs into.
+pub const pin_penalty: i128 = 1 << 63
+
 // Cues are given by index, and a run of them leaves out its `end`, as a span does.
 pub data CueProblem {
   // When each cue starts, and then when the last one ends.
@@ -54,7 +58,9 @@ pub spec fn CueProblem.is_steady(self) -> Bool {
 }
 
 pub spec fn is_chargeable(score: Total, ticks: Int) -> Bool {
-  0 <= score.collisions <= ticks and 0 <= score.cost <= max_rate * ticks and score.moves == 0
+  0 <= score.collisions <= (pin_penalty + 1) * ticks
+    and 0 <= score.cost <= max_rate * ticks
+    and score.moves == 0
 }
 
 pub spec fn is_move(positions: [Size], cue: Int) -> Bool {

@@ -2,7 +2,7 @@
 
 part proofs/turns
 
-import ./cue_placing
+import ./cue_placing { BrokenPin }
 import ./geometry { Rect, Span, Tick }
 import ./moves { MoveCosts, MovePrices }
 import ./overlay { Overlay, Placement, Track }
@@ -14,10 +14,17 @@ import ./timeline { Region, Timeline, max_regions }
 // Every path that an overlay may take runs into one that was placed before it. The path that does
 // so for the least time meets `blocker` at the tick `at`. Both overlays are given by index and by
 // name.
+//
+// If its pins need a move that it may not make, it's its own blocker. `at` is then the start of a
+// cue whose pin is broken, on a path that breaks the fewest.
 pub data NoRoom { overlay: Size, name: Text, blocker: Size, blocker_name: Text, at: Tick }
 
 NoRoom is Shown {
   fn text(self) -> Text {
+    if @blocker == @overlay {
+      return "\"{@name}\" can't move enough to keep all its pins, such as the one at tick {@at}"
+    }
+
     "there's no room for \"{@name}\": \"{@blocker_name}\" is in its way at tick {@at}"
   }
 }
@@ -72,7 +79,11 @@ pub fn place_all(
     obstacles = obstacles_during(overlay.during, overlay_times, tracks)
     prove has_turn(job, tracks, index) by { turn_has_come(job, tracks, order, turn) }
     prove are_obstacles_of(job, tracks, index, obstacles)
-    track = best_track(overlay, regions, obstacles, prices)
+    track = best_track(overlay, regions, obstacles, prices) catch BrokenPin { at } {
+      name = overlay.name
+      fail NoRoom { overlay: index, name, blocker: index, blocker_name: name, at }
+    }
+
     if placing.find_collision(track, obstacles) is some(collision) {
       proof refusal_is_right(job, tracks, index, regions, obstacles, prices, track, collision)
       proof own_place_is_room(job, tracks, index)
@@ -101,10 +112,10 @@ fn best_track(
   regions: [Region],
   obstacles: [Obstacle],
   prices: MovePrices,
-) -> Track {
+) -> Track fails BrokenPin {
   proved require regions.size <= max_regions
   claim never panics
-  claim placing.is_best(overlay, result, regions, obstacles, prices)
+  claim if succeeds { placing.is_best(overlay, result, regions, obstacles, prices) }
 
   cues = overlay.cues else return placing.best_track(overlay, regions, obstacles, prices)
   cue_placing.best_track(overlay, cues, regions, obstacles, prices)
