@@ -1,17 +1,18 @@
 // Compares plans with the slow models.
 
-import overlays { Cue, MoveCosts, Overlay, Region, Span, Timeline, Track }
+import overlays { Cue, MoveCosts, NoRoom, Overlay, Region, Span, Timeline, Track }
 import random
-import ./models { Puzzle, Way, model_ways, steps_of, try_every_hold, try_every_path }
-import ./worlds { World, crowded_world, cued_world, random_world, roomy_world }
+import ./models { Puzzle, Way, model_ways, next_to_place, steps_of, try_every_hold, try_every_path }
+import ./worlds { World, crowded_world, cued_world, pinned_world, random_world, roomy_world }
 
-// Each overlay's path, or the first overlay that has none.
-type Outcome = placed(List<Way?>) | refused(Int)
+// Each overlay's path, or the first overlay that has none, because of others or of its own pins.
+type Outcome = placed(List<Way?>) | refused(Int) | overpinned(Int)
 
 fn model_outcome(world: World, solve: fn(Puzzle) -> Way?) -> Outcome {
   ways = model_ways(world, solve)
   stuck = ways.find_where(each => each is some(way) and way.collisions > 0)
-  if stuck is some(index) { :refused(index) } else { :placed(ways) }
+  if stuck is some(index) { return :refused(index) }
+  if next_to_place(world.shown, ways) is some(index) { :overpinned(index) } else { :placed(ways) }
 }
 
 // Plans the world on a clock that's `scale` times as fine, and reads the plan on the world's own.
@@ -41,7 +42,11 @@ fn real_outcome(world: World, scale: Int) -> Outcome {
     at_scene_change: world.costs.at_scene_change * scale,
   }
 
-  plan = overlays.plan(timeline, shown, costs) catch refusal { return :refused(refusal.overlay) }
+  plan = overlays.plan(timeline, shown, costs) catch refusal {
+    index = refusal.overlay
+    return if refusal.blocker == index { :overpinned(index) } else { :refused(index) }
+  }
+
   var ways = List<Way?>()
   for index, track in plan.tracks {
     expect track.cost % scale == 0
@@ -104,6 +109,7 @@ test "the random worlds have refusals, and plenty of moves" {
     var rng = random.new(seed)
     match real_outcome(random_world(edit rng, 40, 5), 1) {
       :refused(_) => refusals += 1
+      :overpinned(_) => panic("nothing is pinned")
       :placed(ways) => moves += ways.sum(way => way?.moves else 0)
     }
   }
@@ -147,6 +153,7 @@ test "the random cues are sometimes refused, and often move" {
     world = cued_world(edit rng, 40, 5, 3)
     match real_outcome(world, 1) {
       :refused(index) => refusals += Int(world.shown[index].cues is not none)
+      :overpinned(_) => panic("nothing is pinned")
       :placed(ways) => for index, way in ways {
         if world.shown[index].cues is not none { moves += way?.moves else 0 }
       }
@@ -154,4 +161,61 @@ test "the random cues are sometimes refused, and often move" {
   }
 
   expect 10 < refusals < 100 and moves > 200
+}
+
+test "with pins, each track is the best of all the paths that keep them" {
+  var rng = random.new(each(0..1000))
+  var world = pinned_world(edit rng, 20, 3, 4)
+  world.shown.retain(overlay => steps_of(overlay).size <= 7)
+  expect real_outcome(world, 1) == model_outcome(world, try_every_path)
+}
+
+test "with pins, each track is the best on a longer timeline, however fine the clock is" {
+  var rng = random.new(each(0..3000))
+  world = pinned_world(edit rng, 10 + rng.below(50), 5, 1 + rng.below(5))
+  expected = model_outcome(world, try_every_hold)
+  for scale in [1, 3, 1 << 50] { expect real_outcome(world, scale) == expected }
+}
+
+test "the random pins often change the plan, and are sometimes refused for each reason" {
+  var changed = 0, refused = 0, overpinned = 0
+  for seed in 0..400 {
+    var rng = random.new(seed), same_rng = random.new(seed)
+    free = real_outcome(cued_world(edit same_rng, 40, 5, 3), 1)
+    if free is not :placed(_) { continue }
+    pinned = real_outcome(pinned_world(edit rng, 40, 5, 3), 1)
+    match pinned {
+      :placed(_) => changed += Int(pinned != free)
+      :refused(_) => refused += 1
+      :overpinned(_) => overpinned += 1
+    }
+  }
+
+  expect changed > 50 and refused > 10 and overpinned > 10
+}
+
+test "pinning cues to where they already are leaves the whole plan as it was" {
+  var rng = random.new(each(0..2000))
+  (ticks, longest) = (10 + rng.below(50), 1 + rng.below(5))
+  var world = if each(false, true) {
+    pinned_world(edit rng, ticks, 5, longest)
+  } else {
+    cued_world(edit rng, ticks, 5, longest)
+  }
+
+  plan = overlays.plan(world.timeline, world.shown, world.costs) catch NoRoom(_) { return }
+
+  // The cues are pinned one by one, in any order, until they all are.
+  var unpinned = List<(Int, Int)>()
+  for index, overlay in world.shown {
+    for at in 0..(overlay.cues?.size else 0) { unpinned.push((index, at)) }
+  }
+
+  rng.shuffle(edit unpinned)
+  for (index, at) in unpinned {
+    var cues = world.shown[index].cues else panic("it has this cue")
+    cues[at].pin = plan.tracks[index].placements[at].position
+    world.shown[index].cues = cues
+    expect overlays.plan(world.timeline, world.shown, world.costs) == plan
+  }
 }

@@ -32,11 +32,12 @@ fn extreme_rect(edit rng: Rng) -> Rect {
 }
 
 // Cuts the time at some of the extreme ticks, and leaves out some of the pieces.
-fn extreme_cues(edit rng: Rng, during: Span) -> List<Cue> {
+fn extreme_cues(edit rng: Rng, during: Span, has_pins: Bool) -> List<Cue> {
   var cues = List<Cue>(), start = during.start
   for end in ticks {
     if end <= start or end > during.end or rng.below(4) == 0 { continue }
-    if rng.below(4) > 0 { cues.push(Cue { during: Span { start, end } }) }
+    pin: Size? = if has_pins and rng.below(2) == 0 { Size(rng.below(3)) } else { none }
+    if rng.below(4) > 0 { cues.push(Cue { during: Span { start, end }, pin }) }
     start = end
   }
 
@@ -86,7 +87,10 @@ test "any mix of extreme values gets a refusal, or a plan whose costs add up" {
   mid_scene = one_of(edit rng, [0, 1, Int.max_value()])
   costs = MoveCosts { mid_scene, at_scene_change: one_of(edit rng, [0, mid_scene]) }
   if each(false, true) {
-    for edit overlay in shown { overlay.cues = extreme_cues(edit rng, overlay.during) }
+    has_pins = each(false, true)
+    for edit overlay in shown {
+      overlay.cues = extreme_cues(edit rng, overlay.during, has_pins)
+    }
   }
 
   plan = overlays.plan(timeline, shown, costs) catch NoRoom(refusal) {

@@ -4,7 +4,9 @@ import overlays { Overlay, Rect, Region }
 import ./worlds { World, shared_pixels }
 
 // A time in which an overlay is on screen and can't move, with what it fills in each position.
-pub data Step { start: Int, end: Int, rects: List<Rect> }
+pub data Step { start: Int, end: Int, rects: List<Rect>, pin: Size? = none }
+
+fn Step.allows(self, position: Int) -> Bool { position == (@pin else position) }
 
 // Each cue is a step. With no list of cues, each tick is.
 pub fn steps_of(overlay: Overlay) -> List<Step> {
@@ -17,6 +19,7 @@ pub fn steps_of(overlay: Overlay) -> List<Step> {
     start: cue.during.start,
     end: cue.during.end,
     rects: cue.rects else positions,
+    pin: cue.pin,
   })
 }
 
@@ -72,10 +75,11 @@ fn hidden_weight(region: Region, rect: Rect, tick: Int) -> Int {
   (region.weight * shared_pixels(rect, region.rect)).ceil_div(area)
 }
 
-// Returns none for a path that moves when it mustn't.
+// Returns none for a path that breaks a pin, or moves when it mustn't.
 fn Puzzle.judge(self, positions: [Int]) -> Way? {
   var collisions = 0, cost = 0, moves = 0
   for step, position in positions {
+    if not @steps[step].allows(position) { return none }
     spot = @covering[step][position]
     (collisions, cost) = (collisions + spot.collisions, cost + spot.cost)
     if step > 0 and position != positions[step - 1] {
@@ -125,6 +129,7 @@ pub fn try_every_hold(puzzle: Puzzle) -> Way? {
       }
 
       for end in start + 1..=steps {
+        if not puzzle.steps[end - 1].allows(position) { break }
         spot = puzzle.covering[end - 1][position]
         (way.collisions, way.cost) = (way.collisions + spot.collisions, way.cost + spot.cost)
         way.positions.push(position)
@@ -144,12 +149,13 @@ fn Way.beats(self, other: Way) -> Bool {
   @score() < other.score()
 }
 
-// Returns each overlay's best path. It stops after one that collides, leaving the rest with none.
+// Returns each overlay's best path. It stops after one that collides, or at one that can't keep its
+// pins, leaving the rest with none.
 pub fn model_ways(world: World, solve: fn(Puzzle) -> Way?) -> List<Way?> {
   var ways = List.filled<Way?>(world.shown.size, none), taken = List<(Int, Rect)>()
   while next_to_place(world.shown, ways) is some(index) {
     overlay = world.shown[index]
-    way = solve(puzzle_for(world, overlay, taken)) else panic("it can always keep still")
+    way = solve(puzzle_for(world, overlay, taken)) else break
     ways[index] = way
     if way.collisions > 0 { break }
     for at, step in steps_of(overlay) {
@@ -161,7 +167,7 @@ pub fn model_ways(world: World, solve: fn(Puzzle) -> Way?) -> List<Way?> {
 }
 
 // Of the overlays that have no path yet, returns the first that none of the others outranks.
-fn next_to_place(shown: [Overlay], ways: [Way?]) -> Int? {
+pub fn next_to_place(shown: [Overlay], ways: [Way?]) -> Int? {
   var next: Int? = none
   for index, overlay in shown {
     if ways[index] is not none { continue }

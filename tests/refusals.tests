@@ -3,7 +3,7 @@
 import overlays { MoveCosts, NoRoom, Overlay, Rect, Span, Timeline }
 import random
 import ./models { model_ways, steps_of, try_every_hold }
-import ./worlds { World, cued_world, random_world, shared_pixels }
+import ./worlds { World, cued_world, pinned_world, random_world, shared_pixels }
 
 test "a refusal names an earlier overlay that's really in the way then" {
   var rng = random.new(each(0..500))
@@ -29,14 +29,22 @@ test "a refusal names an earlier overlay that's really in the way then" {
 
 test "a refusal describes the path that collides for the least time" {
   var rng = random.new(each(0..2000))
-  world = if each(false, true) {
-    cued_world(edit rng, 20, 3, 4)
-  } else {
-    random_world(edit rng, 20, 3)
+  world = match each(0..3) {
+    0 => random_world(edit rng, 20, 3)
+    1 => cued_world(edit rng, 20, 3, 4)
+    else => pinned_world(edit rng, 20, 3, 4)
   }
 
   _ = overlays.plan(world.timeline, world.shown, world.costs) catch NoRoom(refusal) {
     ways = model_ways(world, try_every_hold)
+    if ways[refusal.overlay] is none {
+      // No path keeps its pins, so the refusal names one of those instead.
+      expect refusal.blocker == refusal.overlay
+      expect steps_of(world.shown[refusal.overlay])
+        .any(step => step.start == refusal.at and step.pin is not none)
+      return
+    }
+
     rects = [refusal.overlay, refusal.blocker].map(index => {
       (overlay, way) = (world.shown[index], ways[index] else panic("it never had a turn"))
       steps = steps_of(overlay)

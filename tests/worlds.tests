@@ -61,6 +61,22 @@ pub fn cued_world(edit rng: Rng, ticks: Int, max_positions: Int, longest: Int) -
   world
 }
 
+// The same, but some of the cues are pinned. That's anything from a few of an overlay's to all.
+pub fn pinned_world(edit rng: Rng, ticks: Int, max_positions: Int, longest: Int) -> World {
+  var world = cued_world(edit rng, ticks, max_positions, longest)
+  for edit overlay in world.shown {
+    var cues = overlay.cues else continue
+    rarity = 1 + rng.below(12)
+    for edit cue in cues {
+      if rng.below(rarity) == 0 { cue.pin = Size(rng.below(overlay.positions.size)) }
+    }
+
+    overlay.cues = cues
+  }
+
+  world
+}
+
 // About half of them touch the one before, and half have rectangles of their own.
 fn random_cues(edit rng: Rng, overlay: Overlay, longest: Int) -> List<Cue> {
   var cues = List<Cue>(), end = overlay.during.start
