@@ -60,6 +60,14 @@ pub fn plan(timeline: Timeline, overlays: [Overlay], move_costs: MoveCosts) -> P
     }
   }
 
+  // A pinned cue is placed and drawn in that position, and nowhere else.
+  claim if succeeds {
+    every i in 0..overlays.size {
+      rules.keeps_pins(overlays[i], result.tracks[i])
+        and rules.is_drawn_at_its_pins(overlays[i], result.tracks[i])
+    }
+  }
+
   // No two overlays ever overlap.
   claim if succeeds { rules.all_stay_apart(result.tracks) }
 
@@ -68,7 +76,8 @@ pub fn plan(timeline: Timeline, overlays: [Overlay], move_costs: MoveCosts) -> P
     every i in 0..overlays.size { job.is_cheapest(result.tracks, i) }
   }
 
-  // One is only refused if they leave it no path, and never if it has a position to itself.
+  // One is only refused if they or its pins leave it no path, and never if it has a position to
+  // itself and no pin to another.
   claim if fails NoRoom(refusal) { turns.is_justified(refusal, job) }
   claim if every i in 0..overlays.size { rules.has_own_place(overlays, i) } { succeeds }
 
@@ -102,6 +111,13 @@ pub fn plan(timeline: Timeline, overlays: [Overlay], move_costs: MoveCosts) -> P
       and rules.is_drawn_for_its_cues(overlays[i], tracks[i])
   } by {
     rules.path_is_drawn_for_its_cues(overlays[i], tracks[i])
+  }
+
+  prove every i in 0..overlays.size {
+    rules.keeps_pins(overlays[i], tracks[i]) and rules.is_drawn_at_its_pins(overlays[i], tracks[i])
+  } by {
+    prove job.is_cheapest(tracks, i)
+    rules.path_is_drawn_at_its_pins(overlays[i], tracks[i])
   }
 
   covers = coverage.find_covers(tracks, timeline.regions, region_times)

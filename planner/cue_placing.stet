@@ -31,17 +31,23 @@ pub fn best_track(
   proved require regions.size <= max_regions and has_cues(overlay, cues)
   claim never panics
   claim if succeeds { placing.is_best(overlay, result, regions, obstacles, prices) }
+  claim if fails BrokenPin(broken) { rules.is_overpinned(overlay, broken.at) }
 
   if cues.is_empty() { return Track { placements: [], cost: 0 } }
 
   problem = problem_for(overlay, cues, regions, obstacles, prices)
   route = cue_search.best_route(problem)
   track = track_of(overlay, cues, route)
+  proof best_route_is_best_track(problem, overlay, cues, regions, obstacles, prices, route, track)
   for at, cue in cues {
-    if is_pinned_elsewhere(cue, route.positions[at]) { fail BrokenPin { at: cue.during.start } }
+    invariant every each in 0..at { not rules.breaks_pin(overlay, track.placements, each) }
+
+    if is_pinned_elsewhere(cue, route.positions[at]) {
+      proof broken_pin_leaves_no_path(overlay, track, at)
+      fail BrokenPin { at: cue.during.start }
+    }
   }
 
-  proof best_route_is_best_track(problem, overlay, cues, regions, obstacles, prices, route, track)
   track
 }
 

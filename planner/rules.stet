@@ -62,6 +62,7 @@ pub spec fn stays_long_enough(overlay: Overlay, placements: [Placement]) -> Bool
   }
 }
 
+// All but its pins, which may ask for more than these allow.
 pub spec fn keeps_own_rules(overlay: Overlay, track: Track) -> Bool {
   all = track.placements
   (every placement in all {
@@ -77,6 +78,40 @@ pub spec fn keeps_own_rules(overlay: Overlay, track: Track) -> Bool {
         and holds_long_enough(overlay, track)
         and (not overlay.is_still or all.size <= 1)
     }
+}
+
+// The cue at this index is pinned to one position, and placed in another.
+pub spec fn breaks_pin(overlay: Overlay, placements: [Placement], at: Int) -> Bool {
+  cues = overlay.cues else return false
+  0 <= at < min(cues.size, placements.size)
+    and cues[at].pin is some(pinned)
+    and placements[at].position != pinned
+}
+
+pub spec fn keeps_pins(overlay: Overlay, track: Track) -> Bool {
+  every at in 0..track.placements.size { not breaks_pin(overlay, track.placements, at) }
+}
+
+pub spec fn pins_broken(overlay: Overlay, placements: [Placement]) -> Int {
+  range_list(0, placements.size).count(at => breaks_pin(overlay, placements, at))
+}
+
+pub spec fn breaks_fewest_pins(overlay: Overlay, track: Track) -> Bool {
+  keeps_own_rules(overlay, track) and every rival: Track {
+    if keeps_own_rules(overlay, rival) {
+      pins_broken(overlay, track.placements) <= pins_broken(overlay, rival.placements)
+    }
+  }
+}
+
+// The overlay has no path even on an empty screen. A track that breaks the fewest pins breaks that
+// of the cue which starts at `tick`.
+pub spec fn is_overpinned(overlay: Overlay, tick: Int) -> Bool {
+  (every path: Track { not is_path(overlay, path) }) and any track: Track {
+    breaks_fewest_pins(overlay, track) and any at in 0..track.placements.size {
+      breaks_pin(overlay, track.placements, at) and track.placements[at].during.start == tick
+    }
+  }
 }
 
 // No pixel that it fills is outside the position that it's in.
@@ -101,6 +136,18 @@ pub spec fn is_drawn_for_its_cues(overlay: Overlay, track: Track) -> Bool {
     }
 }
 
+// What a viewer sees throughout a pinned cue is its rectangle for that position.
+pub spec fn is_drawn_at_its_pins(overlay: Overlay, track: Track) -> Bool {
+  cues = overlay.cues else return true
+  every cue in cues {
+    every tick: Tick {
+      if cue.pin is some(pinned) and cue.during.has(tick) {
+        track.rect_at(tick) == (cue.rects else overlay.positions).get(pinned)
+      }
+    }
+  }
+}
+
 pub proof fn path_is_in_own_positions(overlay: Overlay, track: Track) {
   require keeps_own_rules(overlay, track)
   claim is_in_own_positions(overlay, track)
@@ -111,9 +158,15 @@ pub proof fn path_is_drawn_for_its_cues(overlay: Overlay, track: Track) {
   claim is_drawn_for_its_cues(overlay, track)
 }
 
+pub proof fn path_is_drawn_at_its_pins(overlay: Overlay, track: Track) {
+  require keeps_own_rules(overlay, track), keeps_pins(overlay, track)
+  claim is_drawn_at_its_pins(overlay, track)
+}
+
 // It's one of the ways that the overlay could be shown, if nothing else were on the screen.
 pub spec fn is_path(overlay: Overlay, track: Track) -> Bool {
   keeps_own_rules(overlay, track)
+    and keeps_pins(overlay, track)
     and every placement in track.placements { placement.during.start < placement.during.end }
 }
 
@@ -287,9 +340,18 @@ pub spec fn is_reserved(overlays: [Overlay], index: Int, rect: Rect) -> Bool {
   }
 }
 
+// None of the overlay's cues is pinned anywhere else.
+pub spec fn may_stay_in(overlay: Overlay, position: Int) -> Bool {
+  cues = overlay.cues else return true
+  every cue in cues {
+    if cue.pin is some(pinned) { pinned == position }
+  }
+}
+
 pub spec fn has_own_place(overlays: [Overlay], index: Int) -> Bool {
-  0 <= index < overlays.size
-    and any rect in overlays[index].positions { is_reserved(overlays, index, rect) }
+  0 <= index < overlays.size and any at in 0..overlays[index].positions.size {
+    is_reserved(overlays, index, overlays[index].positions[at]) and may_stay_in(overlays[index], at)
+  }
 }
 
 // At this tick, the track is over at least one pixel of a region that has some weight.

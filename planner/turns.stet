@@ -35,7 +35,11 @@ pub spec fn is_justified(refusal: NoRoom, job: Job) -> Bool {
     and job.overlays.get(refusal.blocker)?.name == refusal.blocker_name
     and any tracks: List<Track> {
       job.has_no_room(tracks, refusal.overlay)
-        and job.is_in_the_way(tracks, refusal.overlay, refusal.blocker, refusal.at)
+        and if refusal.blocker == refusal.overlay {
+          rules.is_overpinned(job.overlays[refusal.overlay], refusal.at)
+        } else {
+          job.is_in_the_way(tracks, refusal.overlay, refusal.blocker, refusal.at)
+        }
     }
 }
 
@@ -80,6 +84,8 @@ pub fn place_all(
     prove has_turn(job, tracks, index) by { turn_has_come(job, tracks, order, turn) }
     prove are_obstacles_of(job, tracks, index, obstacles)
     track = best_track(overlay, regions, obstacles, prices) catch BrokenPin { at } {
+      proof pins_leave_no_room(job, tracks, index, at)
+      proof own_place_is_room(job, tracks, index)
       name = overlay.name
       fail NoRoom { overlay: index, name, blocker: index, blocker_name: name, at }
     }
@@ -116,6 +122,7 @@ fn best_track(
   proved require regions.size <= max_regions
   claim never panics
   claim if succeeds { placing.is_best(overlay, result, regions, obstacles, prices) }
+  claim if fails BrokenPin(broken) { rules.is_overpinned(overlay, broken.at) }
 
   cues = overlay.cues else return placing.best_track(overlay, regions, obstacles, prices)
   cue_placing.best_track(overlay, cues, regions, obstacles, prices)

@@ -28,8 +28,11 @@ spec fn score_in(
   obstacles: [Obstacle],
 ) -> Total {
   rect = (cue.rects else overlay.positions).get(position) else return Total {}
-  score_under(rect, cue.during, regions, obstacles)
+  is_broken = cue.pin is some(pinned) and pinned != position
+  score_under(rect, cue.during, regions, obstacles).plus(penalty_for(Int(is_broken)))
 }
+
+spec fn penalty_for(broken_pins: Int) -> Total { Total { collisions: pin_penalty * broken_pins } }
 
 spec fn score_under(rect: Rect, during: Span, regions: [Region], obstacles: [Obstacle]) -> Total {
   Total {
@@ -162,6 +165,7 @@ proof fn tick_counts_once(spans: [Span], during: Span, shorter: Span) {
 proof fn cue_is_chargeable(rect: Rect, during: Span, regions: [Region], obstacles: [Obstacle]) {
   require regions.size <= max_regions
   claim is_chargeable(score_under(rect, during, regions, obstacles), during.end - during.start)
+  claim time_blocked(obstacles, rect, during.start, during.end) <= during.end - during.start
   decreases during.end - during.start
 
   if during.start < during.end {
@@ -202,7 +206,7 @@ proof fn paths_agree(
   positions: [Size],
 ) {
   require has_times_of(problem, overlay, cues), takes(overlay, cues, track.placements, positions)
-  claim problem.is_path(positions) == rules.is_path(overlay, track)
+  claim problem.is_path(positions) == rules.keeps_own_rules(overlay, track)
 
   all = track.placements
   cues_are_in_order(overlay, cues)
@@ -235,17 +239,20 @@ proof fn scores_agree(
     takes(overlay, cues, placements, positions)
   claim problem.score_of(positions)
     == placing.score_of(overlay, placements, regions, obstacles, prices)
+      .plus(penalty_for(rules.pins_broken(overlay, placements)))
 
   prove every at in 0..cues.size {
     problem.charged(positions[at], at, at + 1)
       == score_under(placements[at].rect, placements[at].during, regions, obstacles)
+        .plus(penalty_for(Int(rules.breaks_pin(overlay, placements, at))))
   }
 
-  scores_agree_until(problem, regions, obstacles, prices, placements, positions, cues.size)
+  scores_agree_until(problem, overlay, regions, obstacles, prices, placements, positions, cues.size)
 }
 
 proof fn scores_agree_until(
   problem: CueProblem,
+  overlay: Overlay,
   regions: [Region],
   obstacles: [Obstacle],
   prices: MovePrices,
@@ -258,6 +265,7 @@ proof fn scores_agree_until(
     placements[at].position == positions[at]
       and problem.charged(positions[at], at, at + 1)
         == score_under(placements[at].rect, placements[at].during, regions, obstacles)
+          .plus(penalty_for(Int(rules.breaks_pin(overlay, placements, at))))
   }
 
   require every at in 1..placements.size {
@@ -265,20 +273,79 @@ proof fn scores_agree_until(
       == prices.cost_between(placements[at - 1].during.end, placements[at].during.start)
   }
 
-  claim problem.score_until(positions, end) == Total {
-    collisions: placements[..end].sum(
-      each => time_blocked(obstacles, each.rect, each.during.start, each.during.end)
-    ),
-    cost: range_list(0, end)
-      .sum(at => rules.cost_of_cue(placements, at, regions, prices.scene_changes, prices.costs)),
-    moves: range_list(0, end).count(at => rules.moves_at(placements, at)),
-  }
+  claim problem.score_until(positions, end)
+    == Total {
+      collisions: placements[..end].sum(
+        each => time_blocked(obstacles, each.rect, each.during.start, each.during.end)
+      ),
+      cost: range_list(0, end)
+        .sum(at => rules.cost_of_cue(placements, at, regions, prices.scene_changes, prices.costs)),
+      moves: range_list(0, end).count(at => rules.moves_at(placements, at)),
+    }.plus(penalty_for(range_list(0, end).count(at => rules.breaks_pin(overlay, placements, at))))
 
   decreases end
 
   if end > 0 {
-    scores_agree_until(problem, regions, obstacles, prices, placements, positions, end - 1)
+    scores_agree_until(problem, overlay, regions, obstacles, prices, placements, positions, end - 1)
   }
+}
+
+// A track collides at most once for each tick, so it never makes up for a broken pin.
+proof fn collisions_fit(track: Track, obstacles: [Obstacle], end: Int) {
+  spec all = track.placements
+
+  require 1 <= end <= all.size
+
+  claim 0
+    <= all[..end].sum(
+      each => time_blocked(obstacles, each.rect, each.during.start, each.during.end)
+    )
+    <= all[end - 1].during.end - all[0].during.start
+
+  decreases end
+
+  if end > 1 { collisions_fit(track, obstacles, end - 1) }
+}
+
+// It breaks no more pins than the rival, and if the rival breaks none, it scores no more.
+spec fn ranks_no_worse(
+  overlay: Overlay,
+  track: Track,
+  rival: Track,
+  regions: [Region],
+  obstacles: [Obstacle],
+  prices: MovePrices,
+) -> Bool {
+  rules.pins_broken(overlay, track.placements) <= rules.pins_broken(overlay, rival.placements)
+    and if rules.keeps_pins(overlay, rival) {
+      placing.score_of(overlay, track.placements, regions, obstacles, prices)
+        .is_at_most(placing.score_of(overlay, rival.placements, regions, obstacles, prices))
+    } else {
+      true
+    }
+}
+
+proof fn pins_come_first(
+  overlay: Overlay,
+  track: Track,
+  rival: Track,
+  regions: [Region],
+  obstacles: [Obstacle],
+  prices: MovePrices,
+) {
+  spec score = placing.score_of(overlay, track.placements, regions, obstacles, prices)
+  spec other = placing.score_of(overlay, rival.placements, regions, obstacles, prices)
+
+  require track.placements.size > 0, rival.placements.size > 0
+  require score.plus(penalty_for(rules.pins_broken(overlay, track.placements)))
+    .is_at_most(other.plus(penalty_for(rules.pins_broken(overlay, rival.placements))))
+
+  claim ranks_no_worse(overlay, track, rival, regions, obstacles, prices)
+
+  collisions_fit(track, obstacles, track.placements.size)
+  collisions_fit(rival, obstacles, rival.placements.size)
+  prove 0 <= score.collisions < pin_penalty and 0 <= other.collisions < pin_penalty
+  prove if rules.keeps_pins(overlay, rival) { rules.pins_broken(overlay, rival.placements) == 0 }
 }
 
 proof fn best_route_is_best_track(
@@ -295,19 +362,34 @@ proof fn best_route_is_best_track(
   require has_scores_of(problem, overlay, cues, regions, obstacles),
     cue_search.is_best_route(problem, route)
   require takes(overlay, cues, track.placements, route.positions), track.cost == route.score.cost
-  claim placing.is_best(overlay, track, regions, obstacles, prices)
+  claim rules.breaks_fewest_pins(overlay, track)
+  claim if rules.keeps_pins(overlay, track) {
+    placing.is_best(overlay, track, regions, obstacles, prices)
+  }
 
+  paths_agree(problem, overlay, cues, track, route.positions)
   scores_agree(
     problem, overlay, cues, regions, obstacles, prices, track.placements, route.positions,
   )
   prove every rival: Track {
-    if rules.is_path(overlay, rival) {
-      route.score.exact()
-        .is_at_most(placing.score_of(overlay, rival.placements, regions, obstacles, prices))
+    if rules.keeps_own_rules(overlay, rival) {
+      ranks_no_worse(overlay, track, rival, regions, obstacles, prices)
     }
   } by {
     positions = rival.placements.map(each => each.position)
     paths_agree(problem, overlay, cues, rival, positions)
     scores_agree(problem, overlay, cues, regions, obstacles, prices, rival.placements, positions)
+    pins_come_first(overlay, track, rival, regions, obstacles, prices)
+  }
+}
+
+proof fn broken_pin_leaves_no_path(overlay: Overlay, track: Track, at: Int) {
+  require rules.breaks_fewest_pins(overlay, track), rules.breaks_pin(overlay, track.placements, at)
+  claim rules.is_overpinned(overlay, track.placements[at].during.start)
+
+  prove range_list(0, track.placements.size)[at] == at
+  prove rules.pins_broken(overlay, track.placements) > 0
+  prove every path: Track {
+    if rules.keeps_pins(overlay, path) { rules.pins_broken(overlay, path.placements) == 0 }
   }
 }

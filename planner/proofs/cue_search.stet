@@ -69,10 +69,11 @@ spec fn are_bests(problem: CueProblem, bests: [Stay]) -> Bool {
   every end in 1..bests.size { is_best(problem, bests, bests[end], end) }
 }
 
-// It's no more than a move and the highest rate on every tick would add up to by this cue.
+// It's no more than a move, a broken pin and the highest rate on every tick would add up to by this
+// cue.
 spec fn is_possible(problem: CueProblem, score: Total, end: Int) -> Bool {
   ticks = problem.time(end) - problem.time(0)
-  0 <= score.collisions <= ticks
+  0 <= score.collisions <= (cue_problem.pin_penalty + 1) * ticks
     and 0 <= score.moves <= ticks
     and 0 <= score.cost <= (max_rate + max_int) * ticks
 }

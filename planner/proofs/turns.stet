@@ -298,14 +298,21 @@ proof fn refusal_is_right(
   prove job.collides_least(tracks, index, track)
 }
 
+proof fn pins_leave_no_room(job: Job, tracks: [Track], index: Int, at: Int) {
+  require has_turn(job, tracks, index), rules.is_overpinned(job.overlays[index], at)
+  claim job.has_no_room(tracks, index)
+}
+
 // Keeping still in a position of its own would be an open path.
 proof fn own_place_is_room(job: Job, tracks: [Track], index: Int) {
   require job.has_no_room(tracks, index)
   claim not rules.has_own_place(job.overlays, index)
 
   overlay = job.overlays[index]
-  if overlay.positions.find_where(rect => rules.is_reserved(job.overlays, index, rect))
-      is some(at) {
+  if range_list(0, overlay.positions.size).first_where(each => {
+    rules.is_reserved(job.overlays, index, overlay.positions[each])
+      and rules.may_stay_in(overlay, each)
+  }) is some(at) {
     still = still_track(overlay, Size(at))
     prove every other in 0..tracks.size {
       if goes_before(job.overlays, other, index) { rules.stay_apart(still, tracks[other]) }
@@ -340,7 +347,7 @@ proof fn own_place_is_clear(
 }
 
 spec fn still_track(overlay: Overlay, position: Size) -> Track {
-  require position < overlay.positions.size
+  require position < overlay.positions.size, rules.may_stay_in(overlay, position)
   claim rules.is_path(overlay, result)
   claim every each in result.placements { each.position == position }
 
