@@ -116,6 +116,52 @@ the track costs 500
   cue.
 - The track has one placement for each cue, in order.
 
+### Pinning a cue
+
+To choose a cue's position yourself, set its `pin` to that position's index in the overlay's
+`positions`, counting from 0 as `Placement.position` does.
+
+```stet
+import video/overlays { Cue, MoveCosts, Overlay, Rect, Region, Span, Timeline }
+
+fn main() {
+  bottom = Rect { x: 290, y: 620, width: 700, height: 80 }
+  top = Rect { ..bottom, y: 20 }
+  title = Rect { x: 340, y: 30, width: 600, height: 60 }
+  timeline = Timeline { regions: [Region { rect: title, during: Span { start: 0, end: 200 } }] }
+
+  captions = Overlay {
+    name: "captions",
+    during: Span { start: 0, end: 300 },
+    positions: [bottom, top],
+    cues: [
+      Cue { during: Span { start: 0, end: 100 } },
+      Cue { during: Span { start: 100, end: 200 }, pin: 1 },
+      Cue { during: Span { start: 200, end: 300 } },
+    ],
+  }
+
+  plan = overlays.plan(timeline, [captions], MoveCosts { mid_scene: 5000, at_scene_change: 500 })
+  for placement in plan.tracks[0].placements {
+    Console.print("y = {placement.rect.y} from {placement.during.start} to {placement.during.end}")
+  }
+
+  for span in plan.covered { Console.print("covered from {span.start} to {span.end}") }
+}
+```
+```text
+y = 620 from 0 to 100
+y = 20 from 100 to 200
+y = 20 from 200 to 300
+covered from 100 to 200
+```
+
+- Pin as many cues as you like. The others take the cheapest path that keeps the pins.
+- A pin costs nothing itself. Moves to and from the cue have the usual prices, and what it covers is
+  paid for and reported.
+- A pin doesn't overrule `min_hold`, `is_still` or an earlier overlay. If it can't be kept along
+  with those, `plan` fails with `NoRoom` (see [What comes out](#what-comes-out)).
+
 ### What goes in
 
 Time is in whole *ticks*, of any unit that you like. Use frames if moves have to land on frames. A
@@ -132,13 +178,15 @@ Time is in whole *ticks*, of any unit that you like. Use frames if moves have to
 | `Overlay.priority` | A higher one is placed first. Equals go in the order that they're listed. |
 | `Overlay.cues` | If there's a list, the only times when it's on screen. With an empty list, it never is. |
 | `Cue.rects` | If there's a list, what the cue fills in each of the overlay's positions, in the same order. Otherwise it fills the whole position. |
+| `Cue.pin` | If it's given, the index of the position that the cue has to take. |
 
 The types enforce these limits, and building a value that breaks one panics, so check outside data
 first. A span can't end before it starts, an overlay needs a position, and a move can't cost more at
 a scene change than elsewhere. Lengths, weights and costs can't be negative. Ticks are within ±2^61,
 coordinates and sizes within ±2^31, and weights up to 2^32. A timeline has at most 500 million
 regions. A cue can't be empty or reach outside its overlay's time. Cues come in order, and may touch
-but not overlap. A cue with `rects` needs one for each position, lying inside that position.
+but not overlap. A cue with `rects` needs one for each position, lying inside that position. A
+pin has to name one of the overlay's positions.
 
 ### What comes out
 
@@ -152,6 +200,10 @@ If every path for some overlay runs into an earlier one, `plan` fails with `NoRo
 two and gives a tick at which they meet, on the path that collides for the least time. Permit more
 positions, or raise that overlay's priority. Still overlays are the easiest to shut out, so it
 usually helps to place them first.
+
+`plan` also fails with `NoRoom` if an overlay's pins need a move that its `min_hold` or `is_still`
+forbids. Then `blocker` is the same as `overlay`, and `at` is the start of a pinned cue to look at:
+one that's out of place on a path that breaks the fewest pins.
 
 ### Speed
 
@@ -184,22 +236,26 @@ Proved of every plan that's returned:
 - An overlay with cues has one placement for each, in order, with the cue's time. It fills a
   permitted position, or the cue's rectangle for one, which lies inside it. `rect_at` gives one
   rectangle throughout each cue, and none at any other time.
+- A pinned cue is placed in that position, and `rect_at` gives its rectangle there throughout.
 - If an overlay moves, each of its stays lasts at least its minimum time.
 - A still overlay never moves.
-- Each path is the cheapest of all that stay clear of the overlays before it, and none that's as
-  cheap has fewer moves. Those before it are the ones with a higher priority, and the equals that
-  are listed earlier.
+- Each path is the cheapest of all that keep the pins and stay clear of the overlays before it, and
+  none that's as cheap has fewer moves. Those before it are the ones with a higher priority, and the
+  equals that are listed earlier.
 - Each track reports its true cost.
 - `covered` has exactly the ticks at which an overlay is over a region that has some weight, and
   `covers` says exactly which overlay is over which region at each tick. Both are in order, with
   their spans joined and none empty.
 
 Proved of refusals:
-- An overlay is only refused if those before it, each on a cheapest path, leave it no path at all.
+- An overlay is only refused if those before it, each on a cheapest path, leave it no path that
+  keeps its pins.
 - `NoRoom` names that overlay and an earlier one, and they meet at the tick that it gives, on a path
-  that collides for the least time.
+  that keeps the pins and collides for the least time. Or else it names the overlay twice, and then
+  no path would keep all its pins even on an empty screen. The tick is then the start of a cue whose
+  pin is broken, on a path that breaks the fewest.
 - A call is never refused if each overlay has a position that no earlier one sharing its time is
-  permitted to overlap.
+  permitted to overlap, and has no cue pinned to another.
 
 It's also proved that `plan` never panics or runs forever.
 
@@ -213,9 +269,10 @@ Checked at run time:
 - The limits on the types, as you build each value.
 
 Only tested:
-- How ties are settled. Whole plans are compared with two slow models on over 9,000 random
-  timelines, some with cues, dozens of positions or hundreds of overlays. One model tries every
-  possible path.
+- How ties are settled. Whole plans are compared with two slow models on over 13,000 random
+  timelines, some with cues, pins, dozens of positions or hundreds of overlays. One model tries
+  every possible path.
+- That pinning a cue to where the plan already has it changes nothing, since that rests on ties.
 - The wording of `NoRoom`'s message.
 - That a program which imports the package can be released, even one that says `must not panic`.
-  Scripts in test/ release three, including both examples above.
+  Scripts in test/ release four, including the three examples above.

@@ -17,8 +17,10 @@ block text 1 > expected.txt
 release
 out/main | diff expected.txt -
 
-# The track of cues isn't released afresh, so it can reuse the package's proofs from above.
-block stet 2 > src/main.stet
-block text 2 > expected.txt
-stet release
-out/main | diff expected.txt -
+# The other examples aren't released afresh, so they can reuse the package's proofs from above.
+for example in 2 3; do
+  block stet $example > src/main.stet
+  block text $example > expected.txt
+  stet release
+  out/main | diff expected.txt -
+done
