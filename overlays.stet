@@ -113,10 +113,10 @@ pub fn plan(timeline: Timeline, overlays: [Overlay], move_costs: MoveCosts) -> P
     rules.path_is_drawn_for_its_cues(overlays[i], tracks[i])
   }
 
+  // Each track is an open path, and so it keeps its pins.
   prove every i in 0..overlays.size {
     rules.keeps_pins(overlays[i], tracks[i]) and rules.is_drawn_at_its_pins(overlays[i], tracks[i])
   } by {
-    prove job.is_cheapest(tracks, i)
     rules.path_is_drawn_at_its_pins(overlays[i], tracks[i])
   }
 

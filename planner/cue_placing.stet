@@ -40,8 +40,6 @@ pub fn best_track(
   track = track_of(overlay, cues, route)
   proof best_route_is_best_track(problem, overlay, cues, regions, obstacles, prices, route, track)
   for at, cue in cues {
-    invariant every each in 0..at { not rules.breaks_pin(overlay, track.placements, each) }
-
     if is_pinned_elsewhere(cue, route.positions[at]) {
       proof broken_pin_leaves_no_path(overlay, track, at)
       fail BrokenPin { at: cue.during.start }

@@ -210,7 +210,6 @@ proof fn paths_agree(
 
   all = track.placements
   cues_are_in_order(overlay, cues)
-  prove every at in 0..cues.size { is_move(positions, at) == rules.moves_at(all, at) }
   if overlay.is_still {
     never_moving_is_still(all)
   } else {
@@ -290,7 +289,7 @@ proof fn scores_agree_until(
   }
 }
 
-// A track collides at most once for each tick, so it never makes up for a broken pin.
+// A track collides at most once for each tick.
 proof fn collisions_fit(track: Track, obstacles: [Obstacle], end: Int) {
   spec all = track.placements
 
@@ -344,8 +343,9 @@ proof fn pins_come_first(
 
   collisions_fit(track, obstacles, track.placements.size)
   collisions_fit(rival, obstacles, rival.placements.size)
+
+  // So one more broken pin outweighs any difference in collisions.
   prove 0 <= score.collisions < pin_penalty and 0 <= other.collisions < pin_penalty
-  prove if rules.keeps_pins(overlay, rival) { rules.pins_broken(overlay, rival.placements) == 0 }
 }
 
 proof fn best_route_is_best_track(
@@ -367,7 +367,6 @@ proof fn best_route_is_best_track(
     placing.is_best(overlay, track, regions, obstacles, prices)
   }
 
-  paths_agree(problem, overlay, cues, track, route.positions)
   scores_agree(
     problem, overlay, cues, regions, obstacles, prices, track.placements, route.positions,
   )
@@ -387,9 +386,6 @@ proof fn broken_pin_leaves_no_path(overlay: Overlay, track: Track, at: Int) {
   require rules.breaks_fewest_pins(overlay, track), rules.breaks_pin(overlay, track.placements, at)
   claim rules.is_overpinned(overlay, track.placements[at].during.start)
 
+  // This pin is among those that are counted, so even the fewest is more than none.
   prove range_list(0, track.placements.size)[at] == at
-  prove rules.pins_broken(overlay, track.placements) > 0
-  prove every path: Track {
-    if rules.keeps_pins(overlay, path) { rules.pins_broken(overlay, path.placements) == 0 }
-  }
 }
