@@ -210,8 +210,8 @@ one that's out of place on a path that breaks the fewest pins.
 The search is exact, and jumps from one change to the next. Three hours of video in microseconds,
 with a million regions and 5,400 overlays of 3 to 25 positions, takes under 2 s and about 250 MB
 ([test/long_video.stet](test/long_video.stet)). Three hours of captions, with 3,000 cues, 4
-positions and 270,000 regions, takes about 0.15 s and 50 MB, in frames or in microseconds
-([test/long_captions.stet](test/long_captions.stet)). Three things take far longer:
+positions and 270,000 regions, takes about 0.15 s and 50 MB, in frames or in microseconds, with or
+without pins ([test/long_captions.stet](test/long_captions.stet)). Three things take far longer:
 - **Hundreds of positions.** An overlay's time grows with its number of positions times the number
   of changes under them. 500 among 100,000 regions took 13 s and 500 MB.
 - **A fine clock, if an overlay has to move about once every `min_hold` for a long time.** Time and

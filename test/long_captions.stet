@@ -1,6 +1,7 @@
 // Plans three hours of captions around a face that's tracked in every frame, on a clock of frames
-// and then of microseconds. It checks that the two plans agree, and says how long each took. It's
-// 3,000 cues unless an argument gives the number, with 90 regions for each.
+// and then of microseconds. It checks that the two plans agree, and says how long each took. Then
+// it does the same with some cues pinned. It's 3,000 cues unless an argument gives the number, with
+// 90 regions for each.
 
 import overlays { Cue, MoveCosts, Overlay, Rect, Region, Span, Timeline, Track }
 import random
@@ -32,8 +33,13 @@ fn lecture(cues: Int, frame: Int) -> Timeline {
   timeline
 }
 
+// Every third cue is pinned, to each position in turn.
+fn pin_of(cue: Int) -> Size? {
+  if cue % 3 == 0 { Size(cue % 4) } else { none }
+}
+
 // Half of the cues are one line of text, each of its own width.
-fn captions(count: Int, frame: Int) -> Overlay {
+fn captions(count: Int, frame: Int, has_pins: Bool) -> Overlay {
   positions = [940, 40, 340, 640].map(y => Rect { x: 360, y, width: 1200, height: 100 })
   var rng = random.new(2), cues = List<Cue>()
   for at in 0..count {
@@ -43,6 +49,7 @@ fn captions(count: Int, frame: Int) -> Overlay {
     cues.push(Cue {
       during: frames(start, end, frame),
       rects: if at % 2 == 0 { line } else { none },
+      pin: if has_pins { pin_of(at) } else { none },
     })
   }
 
@@ -51,8 +58,8 @@ fn captions(count: Int, frame: Int) -> Overlay {
 }
 
 // `frame` is the number of ticks in one.
-fn timed_track(cues: Int, frame: Int) -> Track {
-  (timeline, shown) = (lecture(cues, frame), captions(cues, frame))
+fn timed_track(cues: Int, frame: Int, has_pins: Bool) -> Track {
+  (timeline, shown) = (lecture(cues, frame), captions(cues, frame, has_pins))
 
   began = Clock.monotonic()
   costs = MoveCosts { mid_scene: 1000 * frame, at_scene_change: 100 * frame }
@@ -70,11 +77,20 @@ fn timed_track(cues: Int, frame: Int) -> Track {
 fn main() {
   cues = if Env.args() is [arg] { arg.to_int() else panic("give a number of cues") } else { 3000 }
 
-  (coarse, fine) = (timed_track(cues, 1), timed_track(cues, 40_000))
-  if coarse.placements.size != cues { panic("a cue is missing") }
-  if fine.cost != coarse.cost * 40_000
-      or fine.placements.map(each => each.position)
-        != coarse.placements.map(each => each.position) {
-    panic("the clock changed the plan")
+  for has_pins in [false, true] {
+    Console.print(if has_pins { "With pins:" } else { "With no pins:" })
+    (coarse, fine) = (timed_track(cues, 1, has_pins), timed_track(cues, 40_000, has_pins))
+    if coarse.placements.size != cues { panic("a cue is missing") }
+    if fine.cost != coarse.cost * 40_000
+        or fine.placements.map(each => each.position)
+          != coarse.placements.map(each => each.position) {
+      panic("the clock changed the plan")
+    }
+
+    for at, placement in coarse.placements {
+      if has_pins and pin_of(at) is some(pinned) and placement.position != pinned {
+        panic("a pin wasn't kept")
+      }
+    }
   }
 }
