@@ -37,6 +37,7 @@ to 4, and all of the overlay's pins.
 - A pin doesn't push an earlier overlay aside. If one is in the pinned cue's way, the call fails.
 - If an overlay's pins can't all be kept, and an earlier overlay is in its way too, the refusal is
   about the pins.
+- `pin` is a field of `Cue`, so a pattern that lists all of a cue's fields has to have it or `..`.
 - The search is always exact, and nothing is refused for being slow.
 - The one-second target for 270,000 regions is for brief ones. Long ones may take the times that
   README.md gives.
