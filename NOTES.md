@@ -2,9 +2,9 @@
 
 ## Open questions
 - **Should a pin be able to overrule `min_hold` or `is_still`?** Two pins to different positions can
-  ask for a move that those forbid. I kept rules 3 and 4 as well as the pins, so the call is refused.
-  The refusal is a `NoRoom` whose blocker is the overlay itself, since a new kind of failure would
-  make programs that pin nothing change.
+  ask for a move that those forbid. I kept rules 3 and 4 as well as the pins, so the call is
+  refused. The refusal is a `NoRoom` whose blocker is the overlay itself, since a new kind of
+  failure would make programs that pin nothing change.
 
 ## Rules that must always hold
 An overlay's time on screen is its cues if it has a list of them, and otherwise all of its time. A
