@@ -236,8 +236,9 @@ Proved of every plan that's returned:
 - An overlay with cues has one placement for each, in order, with the cue's time. It fills a
   permitted position, or the cue's rectangle for one, which lies inside it. `rect_at` gives one
   rectangle throughout each cue, and none at any other time.
-- A pinned cue is placed in that position, and `rect_at` gives its rectangle there throughout.
-- If an overlay moves, each of its stays lasts at least its minimum time.
+- A pinned cue takes the position that it's pinned to, and `rect_at` gives its rectangle there.
+- If an overlay moves, each of its stays in one position lasts at least its minimum time. Gaps
+  between cues count toward that, so it may be seen there for less.
 - A still overlay never moves.
 - Each path is the cheapest of all that keep the pins and stay clear of the overlays before it, and
   none that's as cheap has fewer moves. Those before it are the ones with a higher priority, and the
@@ -250,12 +251,13 @@ Proved of every plan that's returned:
 Proved of refusals:
 - An overlay is only refused if those before it, each on a cheapest path, leave it no path that
   keeps its pins.
-- `NoRoom` names that overlay and an earlier one, and they meet at the tick that it gives, on a path
-  that keeps the pins and collides for the least time. Or else it names the overlay twice, and then
-  no path would keep all its pins even on an empty screen. The tick is then the start of a cue whose
-  pin is broken, on a path that breaks the fewest.
-- A call is never refused if each overlay has a position that no earlier one sharing its time is
-  permitted to overlap, and has no cue pinned to another.
+- If `NoRoom` blames another overlay, that's an earlier one. The two meet at the tick that it gives,
+  on a path that keeps the pins and collides for the least time.
+- If `NoRoom` blames the overlay itself, no path would keep all its pins, even on an empty screen.
+  The tick is the start of a cue whose pin is broken, on a path that breaks the fewest pins.
+- A call is never refused if each overlay has a position to itself, and none of its cues is pinned
+  anywhere else. It has one to itself if no earlier overlay that shares any of its `during` has a
+  position that overlaps it.
 
 It's also proved that `plan` never panics or runs forever.
 
@@ -264,6 +266,8 @@ Where the proofs stop:
   Stet's standard library.
 - They don't say which path wins if several tie on cost and on moves. That choice can decide where a
   later overlay goes, and whether it has room.
+- A refusal doesn't mean that the overlays can't all fit. Earlier ones never make way for a later
+  one or its pins, even where that would cost them nothing.
 
 Checked at run time:
 - The limits on the types, as you build each value.
