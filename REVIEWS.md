@@ -81,3 +81,125 @@ All through a separate program that added the package.
   frame took under 3 s.
 - Editing a built overlay to break its limits, by a bad pin, by dropping a position or by shortening
   its time. Each edit panicked, as the README says. That program released in 21 s.
+
+## 2027-01-09, at c239a7b
+
+I found no wrong plan either. I found three more kinds of input that take about a minute or more
+where seconds would do. Each is far larger than 3,000 captions, and each was seen in a released
+program that added the package. The bug above is still open, and these are separate from it.
+
+### Bug 1: several tracks with very many cues take minutes together, even if they can't meet
+**Input.** Eight readouts, each with a cue for every frame of three hours and its own row of 25
+positions. There are no regions, and no track can ever be in another's way.
+
+```stet
+import video/overlays { Cue, MoveCosts, Overlay, Rect, Span, Timeline }
+
+fn main() {
+  during = Span { start: 0, end: 270_000 }
+  cues = List.filled_by(270_000, t => Cue { during: Span { start: t, end: t + 1 } })
+  shown = List.filled_by(8, row => Overlay {
+    name: "readout {row}",
+    during,
+    positions: List.filled_by(25, k => Rect { x: k * 70, y: row * 50, width: 70, height: 50 }),
+    cues,
+  })
+
+  began = Clock.monotonic()
+  plan = overlays.plan(Timeline {}, shown, MoveCosts { mid_scene: 1000, at_scene_change: 100 })
+  Console.print("{plan.tracks.size} tracks took {Clock.monotonic() - began}")
+}
+```
+
+**The right answer** is this plan in a few seconds, since a call for each track gives the same
+tracks in that time. It's none of the README's three slow cases.
+
+**What it did.**
+
+| Tracks | Cues each | Positions | A call for each | One call |
+|-|-|-|-|-|
+| 8 | 270,000 | 25 | 2.8 s | **169 s** |
+| 4 | 270,000 | 25 | 1.4 s | **44 s** |
+| 8 | 270,000 | 4 | 0.5 s | **27 s** |
+| 8 | 27,000 | 25 | 0.3 s | 3.8 s |
+
+With 25 positions that they all share, and a tracked face to dodge, eight tracks took 157 s.
+
+### Bug 2: a few long regions among many brief ones slow every overlay, though none is near them
+**Input.** Three hours with four boxes tracked in each frame, and an overlay for each spoken word.
+There's also a new mark on a board every 30 frames, which stays to the end. No position touches one.
+
+```stet
+import video/overlays { MoveCosts, Overlay, Rect, Region, Span, Timeline }
+
+const marks = 9000
+
+fn main() {
+  var timeline = Timeline {}, shown = List<Overlay>()
+  for t in 0..270_000 {
+    for k in 0..4 {
+      rect = Rect { x: 450 * k, y: (t / 200 * 37 + 250 * k) % 800, width: 300, height: 300 }
+      timeline.regions.push(Region { rect, during: Span { start: t, end: t + 1 } })
+    }
+  }
+
+  for i in 0..marks {
+    during = Span { start: i * 270_000 / marks, end: 270_000 }
+    timeline.regions.push(Region { rect: Rect { x: 0, y: 0, width: 9, height: 9 }, during })
+  }
+
+  positions = [940, 40, 500].map(y => Rect { x: 360, y, width: 1200, height: 100 })
+  for start in 0..270_000 by 10 {
+    shown.push(Overlay { name: "word", during: Span { start, end: start + 10 }, positions })
+  }
+
+  began = Clock.monotonic()
+  plan = overlays.plan(timeline, shown, MoveCosts { mid_scene: 1000, at_scene_change: 100 })
+  Console.print("a cost of {plan.tracks.sum(t => t.cost)} took {Clock.monotonic() - began}")
+}
+```
+
+**The right answer** is this plan in a few seconds. It resembles the README's third slow case, but
+that one is about cues, and grows with the pairs that share some time. This doesn't: starting every
+mark at 0 doubles the pairs, and is nine times *faster*.
+
+**What it did.** The cost was 141,200 in every row.
+
+| Marks | Overlays | Time |
+|-|-|-|
+| none | 27,000 | 0.26 s |
+| 9,000 | 27,000 | **53 s** |
+| 9,000, all starting at 0 | 27,000 | 6.1 s |
+| 1,000 | 27,000 | 9.6 s |
+| 9,000 | 5,400 of 50 frames | 10 s |
+
+### Bug 3: pinning the cues of a built overlay in place takes minutes on a very long track
+**Input.** An overlay with three positions, whose cues each have `rects`, and then
+`if edit captions.cues is some(all) { for edit cue in all { cue.pin = 1 } }`.
+
+**The right answer** is the pinned overlay at once. The README only says to set `pin`, and building
+an equal overlay with `Overlay { ..captions, cues: … }` took 0.04 s for 270,000 cues.
+
+**What it did.** It took 0.03 s for 3,000 cues, 4 s for 27,000 and **413 s** for 270,000. Pushing
+30,000 cues into a built overlay took 2.3 s. Building the list first avoids both.
+
+### For the owner to decide
+I saw each of these, and don't count them as bugs.
+- **"5 s or more" can be 15 s and 3.3 GB.** That's the README's 3,000 captions, with 270,000 regions
+  of 600 by 600 that last to the end. The plan has 53 million `covers`, and a caller who only wants
+  the tracks can't leave them out. The README gives no memory for that case.
+- **A wrapper can't export the package's types to Python.** `stet release --lib python` refuses an
+  `export fn` that takes a `Timeline`, saying that it "isn't pub, or is in a private module". The
+  same wrapper releases for JavaScript and Wasm, and for Python if it only passes JSON text.
+
+### What I tried
+- 20,000 random calls too large for a model that tries every path, with up to 600 regions and 2,000
+  ticks, and many ties. Each was run again with a cue for every tick, on a clock 40,000 times finer,
+  on one 2^49 times finer that starts at the first tick, and with the overlays reversed, the regions
+  shuffled and each scene change given twice. Stays, costs, covered times and refusals all agreed.
+- 3,000 calls read from JSON, with cues, pins and ticks out to -2^61. Native code, JavaScript and
+  Wasm gave the same bytes. Nine requests that each break a limit were refused, with no panic.
+- The README's slow case of a fine clock, with 1,785 one-hour videos in microseconds. In each, a box
+  swings, sweeps or jumps, at a rhythm on or off `min_hold`. None took over 0.2 s.
+- New kinds of importer: a server, a web page and another package. Each released, in under 45 s, and
+  `stet prove deps` passed.
