@@ -1,10 +1,7 @@
 # Notes
 
 ## Open questions
-- **Should a pin be able to overrule `min_hold` or `is_still`?** Two pins to different positions can
-  ask for a move that those forbid. I kept rules 3 and 4 as well as the pins, so the call is
-  refused. The refusal is a `NoRoom` whose blocker is the overlay itself, since a new kind of
-  failure would make programs that pin nothing change.
+None.
 
 ## Rules that must always hold
 An overlay's time on screen is its cues if it has a list of them, and otherwise all of its time. A
@@ -35,6 +32,8 @@ to 4, and all of the overlay's pins.
 - If an overlay has no room, the whole call fails. No overlay is dropped or shortened, and the
   earlier ones aren't moved to make room, even if another position would cost them no more.
 - A pin doesn't push an earlier overlay aside. If one is in the pinned cue's way, the call fails.
+- A pin never overrules a minimum time or a still overlay. The call fails with a `NoRoom` whose
+  blocker is the overlay itself.
 - If an overlay's pins can't all be kept, and an earlier overlay is in its way too, the refusal is
   about the pins.
 - `pin` is a field of `Cue`, so a pattern that lists all of a cue's fields has to have it or `..`.
@@ -50,6 +49,8 @@ to 4, and all of the overlay's pins.
 - A cue's rectangle may have no area, but its edges still have to be within its position's.
 - In finding the path that collides for the least time, which a refusal describes, a tick counts once
   however many overlays are in the way.
+- If that path meets several overlays, the refusal names the one whose `during` starts first, or of
+  equals the one that's listed first. It gives the first tick at which those two meet.
 - An overlay that's shown for no time has no placements, and is in nobody's way.
 - A region or a position with no area covers nothing and is never covered.
 - Regions and scene changes may come in any order, and may lie outside every overlay's time.
