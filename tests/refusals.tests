@@ -1,8 +1,8 @@
 // Checks that a refusal points at a real conflict.
 
-import overlays { MoveCosts, NoRoom, Overlay, Rect, Span, Timeline }
+import overlays { Cue, MoveCosts, NoRoom, Overlay, Rect, Span, Timeline }
 import random
-import ./models { model_ways, steps_of, try_every_hold }
+import ./models { Way, model_ways, steps_of, try_every_hold }
 import ./worlds { World, cued_world, pinned_world, random_world, shared_pixels }
 
 test "a refusal names an earlier overlay that's really in the way then" {
@@ -46,14 +46,46 @@ test "a refusal describes the path that collides for the least time" {
     }
 
     rects = [refusal.overlay, refusal.blocker].map(index => {
-      (overlay, way) = (world.shown[index], ways[index] else panic("it never had a turn"))
-      steps = steps_of(overlay)
-      at = steps.find_where(step => step.start <= refusal.at < step.end)
-        else panic("it's off screen")
-      steps[at].rects[way.positions[at]]
+      way = ways[index] else panic("it never had a turn")
+      rect_at(world.shown[index], way, refusal.at) else panic("it's off screen")
     })
 
     expect shared_pixels(rects[0], rects[1]) > 0
+    return
+  }
+}
+
+fn rect_at(overlay: Overlay, way: Way, tick: Int) -> Rect? {
+  steps = steps_of(overlay)
+  at = try steps.find_where(step => step.start <= tick < step.end)
+  steps[at].rects[way.positions[at]]
+}
+
+test "a refusal names the blocker whose time starts first, and the first tick at which they meet" {
+  var rng = random.new(each(0..1000))
+  world = if each(false, true) {
+    random_world(edit rng, 20, 2)
+  } else {
+    cued_world(edit rng, 20, 2, 4)
+  }
+
+  _ = overlays.plan(world.timeline, world.shown, world.costs) catch NoRoom(refusal) {
+    ways = model_ways(world, try_every_hold)
+    path = ways[refusal.overlay] else panic("it never had a turn")
+    var meetings = List<(Int, Int, Int)>()
+    for index, other in world.shown {
+      if index == refusal.overlay { continue }
+      way = ways[index] else continue
+      for tick in 0..20 {
+        own = rect_at(world.shown[refusal.overlay], path, tick) else continue
+        if rect_at(other, way, tick) is some(rect) and shared_pixels(own, rect) > 0 {
+          meetings.push((other.during.start, index, tick))
+        }
+      }
+    }
+
+    (_, blocker, at) = meetings.min() else panic("nothing is in its way")
+    expect (refusal.blocker, refusal.at) == (blocker, at)
     return
   }
 }
@@ -79,4 +111,16 @@ test "a tick counts the same, whichever overlay is in the way" {
 
 test "a tick counts once, however many overlays are in the way" {
   expect blocker_among([fixed(0, 10, 5), fixed(10, 5, 3), fixed(15, 5, 3)]) == 1
+}
+
+test "the blocker that's named needn't be the first to be listed, placed or met" {
+  early = Overlay { ..fixed(0, 10, 9), cues: [Cue { during: Span { start: 7, end: 9 } }] }
+  brief = Overlay { ..fixed(0, 10, 9), during: Span { start: 2, end: 3 }, priority: 1 }
+  costs = MoveCosts { mid_scene: 1, at_scene_change: 1 }
+  expect overlays.plan(Timeline {}, [brief, early, fixed(0, 10, 9)], costs) fails NoRoom {
+    overlay: 2,
+    blocker: 1,
+    at: 7,
+    ..,
+  }
 }
