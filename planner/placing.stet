@@ -169,24 +169,32 @@ pub spec fn runs_into(track: Track, other: Placement, tick: Int) -> Bool {
     and any each in track.placements { each.during.has(tick) and other.rect.overlaps(each.rect) }
 }
 
-// Returns a collision between the track and an obstacle, if there is one.
-pub fn find_collision(track: Track, obstacles: [Obstacle]) -> Collision? {
-  claim (result is none) == every obstacle in obstacles {
+// Returns the first collision with each obstacle that the track runs into.
+pub fn find_collisions(track: Track, obstacles: [Obstacle]) -> List<Collision> {
+  claim result.is_empty() == every obstacle in obstacles {
     every placement in track.placements { not rules.collide(placement, obstacle.placement) }
   }
 
-  claim if result is some(collision) {
+  claim every collision in result {
     any obstacle in obstacles {
       obstacle.overlay == collision.overlay and runs_into(track, obstacle.placement, collision.at)
     }
   }
 
-  for obstacle in obstacles {
-    for placement in track.placements_during(obstacle.placement.during) {
-      both = placement.during.intersection(obstacle.placement.during) else continue
-      if placement.rect.overlaps(obstacle.placement.rect) {
-        return Collision { overlay: obstacle.overlay, at: both.start }
-      }
+  obstacles.filter_map(obstacle => first_collision(track, obstacle))
+}
+
+fn first_collision(track: Track, obstacle: Obstacle) -> Collision? {
+  claim (result is none)
+    == every placement in track.placements { not rules.collide(placement, obstacle.placement) }
+  claim if result is some(collision) {
+    obstacle.overlay == collision.overlay and runs_into(track, obstacle.placement, collision.at)
+  }
+
+  for placement in track.placements_during(obstacle.placement.during) {
+    both = placement.during.intersection(obstacle.placement.during) else continue
+    if placement.rect.overlaps(obstacle.placement.rect) {
+      return Collision { overlay: obstacle.overlay, at: both.start }
     }
   }
 

@@ -90,7 +90,7 @@ pub fn place_all(
       fail NoRoom { overlay: index, name, blocker: index, blocker_name: name, at }
     }
 
-    if placing.find_collision(track, obstacles) is some(collision) {
+    if collision_to_report(placing.find_collisions(track, obstacles), overlays) is some(collision) {
       proof refusal_is_right(job, tracks, index, regions, obstacles, prices, track, collision)
       proof own_place_is_room(job, tracks, index)
       fail NoRoom {
@@ -126,6 +126,11 @@ fn best_track(
 
   cues = overlay.cues else return placing.best_track(overlay, regions, obstacles, prices)
   cue_placing.best_track(overlay, cues, regions, obstacles, prices)
+}
+
+// Picks the overlay whose time starts first, and then the first tick at which it's in the way.
+fn collision_to_report(collisions: [Collision], overlays: [Overlay]) -> Collision? {
+  collisions.min_by(each => (overlays[each.overlay].during.start, each.overlay, each.at))
 }
 
 fn priority_order(overlays: [Overlay]) -> List<Size> {
