@@ -1,11 +1,14 @@
-// Finds which of many spans overlap a given one, without looking at most of them.
+// Finds which of many spans overlap a given one, without looking at most of the others.
 
 import ./geometry { Span, Tick }
 
-const group_size = 128
+// Spans of about the same length, in order of start. The few long ones that a search finds are then
+// side by side, and not scattered among brief ones. Each member has the run that begins with it.
+data Group { members: List<Size>, runs: List<Run> }
 
-// Spans that start at about the same time. They all lie between `start` and `end`.
-data Group { start: Tick, end: Tick, members: List<Size> }
+// Some members that a search can skip in one step. They stop just before the member at `next`, and
+// none of their spans lasts beyond `end`.
+data Run { next: Size, end: Tick }
 
 pub type SpanIndex { pub readonly spans: List<Span>, groups: List<Group> }
   claim every group in @groups { is_sound(group, @spans) }
@@ -14,8 +17,21 @@ pub type SpanIndex { pub readonly spans: List<Span>, groups: List<Group> }
   claim every index: Size { times_grouped(index, @groups) <= 1 }
 
 spec fn is_sound(group: Group, spans: [Span]) -> Bool {
-  every index in group.members {
-    index < spans.size and group.start <= spans[index].start and spans[index].end <= group.end
+  (every index in group.members { index < spans.size })
+    and are_in_order(group.members, spans)
+    and are_runs_of(group.runs, group.members, spans)
+}
+
+spec fn are_in_order(members: [Size], spans: [Span]) -> Bool {
+  every j in 0..members.size {
+    every i in 0..j { spans[members[i]].start <= spans[members[j]].start }
+  }
+}
+
+spec fn are_runs_of(runs: [Run], members: [Size], spans: [Span]) -> Bool {
+  runs.size == members.size and every at in 0..runs.size {
+    at < runs[at].next <= runs.size
+      and every i in at..runs[at].next { spans[members[i]].end <= runs[at].end }
   }
 }
 
@@ -32,24 +48,35 @@ spec fn times_grouped(index: Size, groups: [Group]) -> Int {
 pub fn SpanIndex.new(take spans: List<Span>) -> SpanIndex {
   claim result.spans == old spans
 
-  var order = List.filled_by(spans.size, index => Size(index)), groups = List<Group>()
-  prove every index: Size { order.count_of(index) <= 1 }
+  var order = List.filled_by(spans.size, index => Size(index))
   order.sort_by_int(index => spans[index].start)
-  for at, index in order {
-    invariant every done in order[..at] { is_grouped(done, groups) }
-    invariant every each: Size { times_grouped(each, groups) == order[..at].count_of(each) }
 
-    span = spans[index]
-    if edit groups.last() is some(group) and group.members.size < group_size {
-      group.start = min(group.start, span.start)
-      group.end = max(group.end, span.end)
-      group.members.push(index)
-    } else {
-      groups.push(Group { start: span.start, end: span.end, members: [index] })
-    }
+  var by_length = List.filled(64, List<Size>())
+  for index in order { by_length[spans[index].length().bit_width()].push(index) }
+
+  var groups = List<Group>()
+  for members in take by_length {
+    if members.is_empty() { continue }
+    runs = runs_of(members, spans)
+    groups.push(Group { members, runs })
   }
 
   SpanIndex { spans, groups }
+}
+
+// A run is one member, or else a member and the two runs after it, if they're the same size. So the
+// runs form balanced trees, and it takes a logarithmic number of steps to reach any member.
+fn runs_of(members: [Size], spans: [Span]) -> List<Run> {
+  var runs = List.filled_by(members.size, at => Run { next: at + 1, end: spans[members[at]].end })
+  for at in reverse 0..runs.size {
+    left = runs.get(at + 1) else continue
+    right = runs.get(left.next) else continue
+    if left.next - (at + 1) == right.next - left.next {
+      runs[at] = Run { next: right.next, end: max(runs[at].end, max(left.end, right.end)) }
+    }
+  }
+
+  runs
 }
 
 // Returns the index of each span that overlaps this one, once.
@@ -64,17 +91,17 @@ pub fn SpanIndex.overlapping(self, span: Span) -> List<Size> {
   claim result.size <= @spans.size
 
   var found = List<Size>()
-  for at, group in @groups {
-    invariant found.size <= @groups[..at].sum(each => each.members.size)
-    invariant every index: Size { found.count_of(index) <= times_grouped(index, @groups[..at]) }
-    invariant every done in @groups[..at] {
-      every index in done.members {
-        if @spans[index].overlaps(span) { found.has(index) }
-      }
-    }
+  for group in @groups { found.append(group.overlapping(@spans, span)) }
+  found
+}
 
-    if group.end <= span.start or group.start >= span.end { continue }
-    found.append(group.members.filter(index => @spans[index].overlaps(span)))
+fn Group.overlapping(self, spans: [Span], asked: Span) -> List<Size> {
+  var found = List<Size>(), at = 0
+  while at < @members.size {
+    span = spans[@members[at]]
+    if span.start >= asked.end { break }
+    if span.overlaps(asked) { found.push(@members[at]) }
+    at = if @runs[at].end <= asked.start { @runs[at].next } else { at + 1 }
   }
 
   found
