@@ -1,9 +1,9 @@
 // Checks on random videos that planning only takes time for what's on screen together.
 
-import overlays { Overlay, Rect, Region, Span }
+import overlays { Cue, Overlay, Rect, Region, Span }
 import random { Rng }
 import ./support/timing { check_time }
-import ./support/videos { frames, rows, timed_plan }
+import ./support/videos { frames, rows, timed_plan, whole_video }
 
 fn random_span(edit rng: Rng, longest: Int) -> Span {
   start = rng.below(frames)
@@ -38,7 +38,48 @@ fn check_mixed_regions(edit rng: Rng) {
   check_time("Mixing brief and long regions", timed_plan(mixed, shown).1, apart * 2)
 }
 
+// Cues of up to `longest` frames, from the start of the video to `end`, with gaps of up to `gap`.
+fn random_cues(edit rng: Rng, longest: Int, gap: Int, end: Int) -> List<Cue> {
+  var cues = List<Cue>(), start = 0
+  while start + longest <= end {
+    during = Span { start, end: start + 1 + rng.below(longest) }
+    cues.push(Cue { during })
+    start = during.end + rng.below(gap + 1)
+  }
+
+  cues
+}
+
+// It always has room, since no other overlay may take its last position.
+fn label(during: Span, take cues: List<Cue>) -> Overlay {
+  Overlay { name: "label", during, positions: rows([940, 40, 340, 640]), cues }
+}
+
+// Neither the regions nor the earlier overlays in a label's gaps slow it. So cues that are dealt
+// out among labels take no longer than with a brief overlay for each.
+fn check_gaps(edit rng: Rng, labels: Int) {
+  regions = random_regions(edit rng, 300_000, 4)
+  earlier: List<Overlay> = [
+    Overlay {
+      name: "ticker",
+      during: whole_video,
+      positions: rows([940, 40]),
+      cues: random_cues(edit rng, 10, 2, frames),
+    },
+    Overlay { name: "inset", during: whole_video, positions: rows([940, 40, 340]) },
+  ]
+
+  cues = random_cues(edit rng, 40, 40, frames)
+  var dealt = List.filled(labels, List<Cue>())
+  for cue in cues { dealt[rng.below(labels)].push(cue) }
+
+  (_, brief_time) = timed_plan(regions, earlier + cues.map(cue => label(cue.during, [cue])))
+  (_, took) = timed_plan(regions, earlier + dealt.map(own => label(whole_video, own)))
+  check_time("Dealing cues among {labels} labels", took, brief_time * 3)
+}
+
 fn main() {
   var rng = random.new(1)
   for _ in 0..3 { check_mixed_regions(edit rng) }
+  for labels in [30, 300, 3000] { check_gaps(edit rng, labels) }
 }
