@@ -98,8 +98,7 @@ fn covers_by(
       == (region < regions.size and hides(track, regions[region], tick))
   }
 
-  shown = track.during() else return []
-  nearby = region_times.overlapping(shown)
+  nearby = region_times.overlapping(track.times_on_screen())
   var covers = List<Cover>()
   for at, region in nearby {
     invariant every tick: Tick {

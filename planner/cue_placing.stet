@@ -121,7 +121,7 @@ fn obstacles_during(span: Span, times: SpanIndex, obstacles: [Obstacle]) -> List
   claim never panics
   claim block_the_same(result, obstacles, span)
 
-  times.overlapping(span).map(at => obstacles[at])
+  times.overlapping([span]).map(at => obstacles[at])
 }
 
 // Returns what none of the cues score in this position, then the first, the first two and so on.

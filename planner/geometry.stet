@@ -38,6 +38,17 @@ pub fn Span.intersection(self, other: Span) -> Span? {
   Span { start: max(@start, other.start), end: min(@end, other.end) }
 }
 
+// Each one ends by the time that the next starts.
+pub spec fn are_in_sequence(times: [Span]) -> Bool {
+  every j in 0..times.size {
+    every i in 0..j { times[i].end <= times[j].start }
+  }
+}
+
+pub spec fn overlaps_any(span: Span, times: [Span]) -> Bool {
+  any time in times { span.overlaps(time) }
+}
+
 pub fn Rect.area(self) -> Int { @width * @height }
 
 pub fn Rect.has(self, x: Int, y: Int) -> Bool { @x <= x < @x + @width and @y <= y < @y + @height }

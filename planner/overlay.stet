@@ -1,6 +1,6 @@
 // An overlay, and the track that's planned for it.
 
-import ./geometry { Rect, Span, Tick }
+import ./geometry { Rect, Span, Tick, are_in_sequence }
 
 pub type Ticks = Int where it >= 0
 
@@ -53,6 +53,13 @@ pub data Placement { during: Span, rect: Rect, position: Size }
 pub data Track { placements: List<Placement>, cost: i128 }
   where every i in 1..placements.size { placements[i - 1].during.end <= placements[i].during.start }
 
+internal fn Overlay.times_on_screen(self) -> List<Span> {
+  claim are_in_sequence(result)
+
+  cues = @cues else return [@during]
+  cues.map(cue => cue.during)
+}
+
 // Returns the least time that a stay in one position may last, including any gaps between cues.
 pub fn Overlay.shortest_hold(self) -> Int {
   length = if @cues is some(cues) { length_of(cues) } else { @during.length() }
@@ -61,6 +68,13 @@ pub fn Overlay.shortest_hold(self) -> Int {
 
 fn length_of(cues: [Cue]) -> Int {
   if cues.is_empty() { 0 } else { cues[cues.size - 1].during.end - cues[0].during.start }
+}
+
+internal fn Track.times_on_screen(self) -> List<Span> {
+  claim are_in_sequence(result)
+
+  proof placements_are_in_order(self)
+  @placements.map(placement => placement.during)
 }
 
 // Returns the time from the first placement's start to the last one's end, if there are any.

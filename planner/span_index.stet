@@ -1,6 +1,6 @@
-// Finds which of many spans overlap a given one, without looking at most of the others.
+// Finds which of many spans overlap some given times, without looking at most of the others.
 
-import ./geometry { Span, Tick }
+import ./geometry { Span, Tick, are_in_sequence, overlaps_any }
 
 // Spans of about the same length, in order of start. The few long ones that a search finds are then
 // side by side, and not scattered among brief ones. Each member has the run that begins with it.
@@ -79,11 +79,12 @@ fn runs_of(members: [Size], spans: [Span]) -> List<Run> {
   runs
 }
 
-// Returns the index of each span that overlaps this one, once.
-pub fn SpanIndex.overlapping(self, span: Span) -> List<Size> {
-  claim every index in result { index < @spans.size and @spans[index].overlaps(span) }
+// Returns the index of each span that overlaps any of these times, once.
+pub fn SpanIndex.overlapping(self, times: [Span]) -> List<Size> {
+  proved require are_in_sequence(times)
+  claim every index in result { index < @spans.size and overlaps_any(@spans[index], times) }
   claim every index in 0..@spans.size {
-    if @spans[index].overlaps(span) { result.has(index) }
+    if overlaps_any(@spans[index], times) { result.has(index) }
   }
 
   claim every index: Size { result.count_of(index) <= 1 }
@@ -91,17 +92,20 @@ pub fn SpanIndex.overlapping(self, span: Span) -> List<Size> {
   claim result.size <= @spans.size
 
   var found = List<Size>()
-  for group in @groups { found.append(group.overlapping(@spans, span)) }
+  for group in @groups { found.append(group.overlapping(@spans, times)) }
   found
 }
 
-fn Group.overlapping(self, spans: [Span], asked: Span) -> List<Size> {
+// Each time goes on from where the last one stopped. A member that was passed has either been found
+// or has ended.
+fn Group.overlapping(self, spans: [Span], times: [Span]) -> List<Size> {
   var found = List<Size>(), at = 0
-  while at < @members.size {
-    span = spans[@members[at]]
-    if span.start >= asked.end { break }
-    if span.overlaps(asked) { found.push(@members[at]) }
-    at = if @runs[at].end <= asked.start { @runs[at].next } else { at + 1 }
+  for time in times {
+    if time.length() == 0 { continue }
+    while at < @members.size and spans[@members[at]].start < time.end {
+      if spans[@members[at]].overlaps(time) { found.push(@members[at]) }
+      at = if @runs[at].end <= time.start { @runs[at].next } else { at + 1 }
+    }
   }
 
   found

@@ -3,7 +3,7 @@
 part proofs/turns
 
 import ./cue_placing { BrokenPin }
-import ./geometry { Rect, Span, Tick }
+import ./geometry { Rect, Span, Tick, are_in_sequence }
 import ./moves { MoveCosts, MovePrices }
 import ./overlay { Overlay, Placement, Track }
 import ./placing { Collision, Obstacle }
@@ -79,7 +79,8 @@ pub fn place_all(
     invariant every i in order[turn..] { tracks[i].placements.size == 0 }
 
     overlay = overlays[index]
-    regions = regions_during(overlay.during, region_times, timeline.regions)
+    times = overlay.times_on_screen()
+    regions = regions_during(times, region_times, timeline.regions)
     obstacles = obstacles_during(overlay.during, overlay_times, tracks)
     prove has_turn(job, tracks, index) by { turn_has_come(job, tracks, order, turn) }
     prove are_obstacles_of(job, tracks, index, obstacles)
@@ -143,16 +144,19 @@ fn priority_order(overlays: [Overlay]) -> List<Size> {
   order
 }
 
-fn regions_during(span: Span, region_times: SpanIndex, regions: [Region]) -> List<Region> {
+fn regions_during(times: [Span], region_times: SpanIndex, regions: [Region]) -> List<Region> {
   proved require region_times.spans == regions.map(region => region.during)
+  proved require are_in_sequence(times)
   claim result.size <= regions.size
-  claim cost_the_same(result, regions, span)
+  claim cost_the_same(result, regions, times)
 
-  nearby = region_times.overlapping(span)
+  nearby = region_times.overlapping(times)
   found = nearby.map(at => regions[at])
   prove every rect: Rect {
-    every tick in span.start..span.end {
-      rules.covering_at(found, rect, tick) == rules.covering_at(regions, rect, tick)
+    every time in times {
+      every tick in time.start..time.end {
+        rules.covering_at(found, rect, tick) == rules.covering_at(regions, rect, tick)
+      }
     }
   } by {
     other_regions_cost_nothing(regions, nearby, found, rect, tick)
@@ -174,7 +178,7 @@ fn obstacles_during(span: Span, overlay_times: SpanIndex, tracks: [Track]) -> Li
     each.overlay < tracks.size and tracks[each.overlay].placements.has(each.placement)
   }
 
-  nearby = overlay_times.overlapping(span)
+  nearby = overlay_times.overlapping([span])
   var obstacles = List<Obstacle>()
   for at, overlay in nearby {
     invariant every i in nearby[..at] {

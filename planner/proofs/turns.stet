@@ -34,17 +34,23 @@ spec fn are_obstacles_of(job: Job, tracks: [Track], index: Int, obstacles: [Obst
     }
 }
 
-spec fn cost_the_same(nearby: [Region], all: [Region], span: Span) -> Bool {
+spec fn cost_the_same(nearby: [Region], all: [Region], times: [Span]) -> Bool {
   every rect: Rect {
-    every tick in span.start..span.end {
-      rules.covering_at(nearby, rect, tick) == rules.covering_at(all, rect, tick)
+    every time in times {
+      every tick in time.start..time.end {
+        rules.covering_at(nearby, rect, tick) == rules.covering_at(all, rect, tick)
+      }
     }
   }
 }
 
+spec fn times_of(overlay: Overlay) -> [Span] {
+  if overlay.cues is some(cues) { cues.map(cue => cue.during) } else { [overlay.during] }
+}
+
 // These are all that the search needs to know of the timeline, to place this overlay.
 spec fn is_view_of(job: Job, overlay: Overlay, regions: [Region], prices: MovePrices) -> Bool {
-  cost_the_same(regions, job.timeline.regions, overlay.during)
+  cost_the_same(regions, job.timeline.regions, times_of(overlay))
     and (every tick: Tick {
       prices.cost_at(tick) == job.move_costs.at(job.timeline.scene_changes, tick)
     })
