@@ -3,11 +3,12 @@
 part proofs/turns
 
 import ./cue_placing { BrokenPin }
-import ./geometry { Rect, Span, Tick, are_in_sequence }
+import ./geometry { Rect, Span, Tick, are_in_sequence, overlaps_any }
 import ./moves { MoveCosts, MovePrices }
 import ./overlay { Overlay, Placement, Track }
 import ./placing { Collision, Obstacle }
 import ./rules { Job, goes_before }
+import ./screen { Screen }
 import ./span_index { SpanIndex }
 import ./timeline { Region, Timeline, max_regions }
 
@@ -67,13 +68,12 @@ pub fn place_all(
   }
 
   prices = MovePrices.new(move_costs, timeline.scene_changes)
-  overlay_times = SpanIndex.new(overlays.map(overlay => overlay.during))
-  var tracks = List.filled(overlays.size, Track { placements: [], cost: 0 })
+  var tracks = List.filled(overlays.size, Track { placements: [], cost: 0 }), screen = Screen.new()
   order = priority_order(overlays)
   for turn, index in order {
     invariant tracks.size == overlays.size
     invariant every i in order[..turn] { rules.keeps_own_rules(overlays[i], tracks[i]) }
-    invariant are_within(tracks, overlay_times.spans)
+    invariant shows_all(screen, tracks)
     invariant rules.all_stay_apart(tracks)
     invariant every i in order[..turn] { job.is_cheapest(tracks, i) }
     invariant every i in order[turn..] { tracks[i].placements.size == 0 }
@@ -81,7 +81,7 @@ pub fn place_all(
     overlay = overlays[index]
     times = overlay.times_on_screen()
     regions = regions_during(times, region_times, timeline.regions)
-    obstacles = obstacles_during(overlay.during, overlay_times, tracks)
+    obstacles = screen.obstacles_during(times)
     prove has_turn(job, tracks, index) by { turn_has_come(job, tracks, order, turn) }
     prove are_obstacles_of(job, tracks, index, obstacles)
     track = best_track(overlay, regions, obstacles, prices) catch BrokenPin { at } {
@@ -108,6 +108,7 @@ pub fn place_all(
       later_track_changes_nothing(job, tracks, i, index, track)
     }
 
+    screen.add(index, track)
     tracks[index] = track
   }
 
@@ -163,41 +164,4 @@ fn regions_during(times: [Span], region_times: SpanIndex, regions: [Region]) -> 
   }
 
   found
-}
-
-// An overlay that isn't placed yet has an empty track.
-fn obstacles_during(span: Span, overlay_times: SpanIndex, tracks: [Track]) -> List<Obstacle> {
-  proved require are_within(tracks, overlay_times.spans)
-  claim every i in 0..tracks.size {
-    every placement in tracks[i].placements {
-      if placement.during.overlaps(span) { result.has(Obstacle { overlay: i, placement }) }
-    }
-  }
-
-  claim every each in result {
-    each.overlay < tracks.size and tracks[each.overlay].placements.has(each.placement)
-  }
-
-  nearby = overlay_times.overlapping([span])
-  var obstacles = List<Obstacle>()
-  for at, overlay in nearby {
-    invariant every i in nearby[..at] {
-      every placement in tracks[i].placements {
-        if placement.during.overlaps(span) { obstacles.has(Obstacle { overlay: i, placement }) }
-      }
-    }
-
-    obstacles.append(tracks[overlay].placements_during(span)
-      .map(placement => Obstacle { overlay, placement }))
-  }
-
-  obstacles
-}
-
-spec fn are_within(tracks: [Track], spans: [Span]) -> Bool {
-  tracks.size == spans.size and every i in 0..tracks.size {
-    every placement in tracks[i].placements {
-      spans[i].start <= placement.during.start and placement.during.end <= spans[i].end
-    }
-  }
 }

@@ -19,6 +19,13 @@ spec fn has_turn(job: Job, tracks: [Track], index: Int) -> Bool {
   }
 }
 
+spec fn shows_all(screen: Screen, tracks: [Track]) -> Bool {
+  every each: Obstacle {
+    screen.has(each)
+      == (each.overlay < tracks.size and tracks[each.overlay].placements.has(each.placement))
+  }
+}
+
 spec fn are_obstacles_of(job: Job, tracks: [Track], index: Int, obstacles: [Obstacle]) -> Bool {
   0 <= index < tracks.size == job.overlays.size
     and (every each in obstacles {
@@ -27,7 +34,7 @@ spec fn are_obstacles_of(job: Job, tracks: [Track], index: Int, obstacles: [Obst
     })
     and every other in 0..tracks.size {
       every placement in tracks[other].placements {
-        if placement.during.overlaps(job.overlays[index].during) {
+        if overlaps_any(placement.during, times_of(job.overlays[index])) {
           any each in obstacles { each.placement == placement }
         }
       }
