@@ -78,8 +78,29 @@ fn check_gaps(edit rng: Rng, labels: Int) {
   check_time("Dealing cues among {labels} labels", took, brief_time * 3)
 }
 
+// Tracks that share their time but can't meet take little longer together than alone, however many
+// positions they have.
+fn check_tracks_apart(edit rng: Rng, tracks: Int) {
+  var shown = List<Overlay>(), apart = 0s
+  for row in 0..tracks {
+    positions = List.filled_by(10 + rng.below(30), k => Rect {
+      x: 40 * k,
+      y: 50 * row,
+      width: 60,
+      height: 50,
+    })
+
+    cues = random_cues(edit rng, 1 + rng.below(4), rng.below(3), frames / 10)
+    shown.push(Overlay { name: "readout", during: whole_video, positions, cues })
+    apart += timed_plan([], shown[row..]).1
+  }
+
+  check_time("Planning {tracks} tracks together", timed_plan([], shown).1, apart * 3)
+}
+
 fn main() {
   var rng = random.new(1)
   for _ in 0..3 { check_mixed_regions(edit rng) }
   for labels in [30, 300, 3000] { check_gaps(edit rng, labels) }
+  for tracks in [4, 10, 16] { check_tracks_apart(edit rng, tracks) }
 }
