@@ -76,14 +76,13 @@ fn problem_for(
   claim has_scores_of(result, overlay, cues, regions, obstacles)
   claim result.is_steady()
 
-  obstacle_times = SpanIndex.new(obstacles.map(obstacle => obstacle.placement.during))
   var totals = List<List<Score>>()
   for position in 0..overlay.positions.size {
     invariant totals.size == position and every done in 0..position {
       are_totals_of(totals[done], overlay, cues, done, regions, obstacles)
     }
 
-    totals.push(totals_in(overlay, cues, position, regions, obstacles, obstacle_times))
+    totals.push(totals_in(overlay, cues, position, regions, obstacles))
   }
 
   problem = CueProblem {
@@ -131,16 +130,17 @@ fn totals_in(
   position: Size,
   regions: [Region],
   obstacles: [Obstacle],
-  obstacle_times: SpanIndex,
 ) -> List<Score> {
   proved require regions.size <= max_regions and has_cues(overlay, cues) and cues.size > 0
   proved require position < overlay.positions.size
-  proved require obstacle_times.spans == obstacles.map(obstacle => obstacle.placement.during)
   claim never panics
   claim are_totals_of(result, overlay, cues, position, regions, obstacles)
 
   placements = placements_in(overlay, cues, position)
-  costs = covering_costs(placements, overlay.positions[position], regions)
+  bounds = overlay.positions[position]
+  costs = covering_costs(placements, bounds, regions)
+  in_reach = obstacles.filter(obstacle => obstacle.placement.rect.overlaps(bounds))
+  obstacle_times = SpanIndex.new(in_reach.map(obstacle => obstacle.placement.during))
   var totals: List<Score> = [Score {}]
   for at, placement in placements {
     invariant are_totals_of(totals, overlay, cues[..at], position, regions, obstacles)
@@ -149,7 +149,7 @@ fn totals_in(
       if at == 0 { 0 } else { cues[at - 1].during.end - cues[0].during.start },
     )
 
-    nearby = obstacles_during(placement.during, obstacle_times, obstacles)
+    nearby = obstacles_during(placement.during, obstacle_times, in_reach)
     proof cue_is_chargeable(placement.rect, placement.during, regions, obstacles)
     penalty = if is_pinned_elsewhere(cues[at], position) { pin_penalty } else { 0 }
     score = Score { collisions: penalty + ticks_blocked(placement, nearby), cost: costs[at] }
