@@ -1,7 +1,7 @@
 // The placements that have been made so far, which later overlays have to stay clear of.
 
-import ./geometry { Span, are_in_sequence, overlaps_any }
-import ./overlay { Track }
+import ./geometry { Rect, Span, are_in_sequence, overlaps_any }
+import ./overlay { Placement, Track }
 import ./placing { Obstacle }
 import ./span_index { SpanIndex }
 
@@ -39,12 +39,24 @@ pub fn Screen.add(edit self, overlay: Size, track: Track) {
   @layers.push(Layer { obstacles, times })
 }
 
-// Returns the obstacles that are on screen at any of these times.
-pub fn Screen.obstacles_during(self, times: [Span]) -> List<Obstacle> {
+// Returns the obstacles that overlap any of these positions, at any of these times.
+pub fn Screen.obstacles_near(self, positions: [Rect], times: [Span]) -> List<Obstacle> {
   proved require are_in_sequence(times)
   claim every each: Obstacle {
-    result.has(each) == (@has(each) and overlaps_any(each.placement.during, times))
+    result.has(each) == (@has(each) and is_near(each.placement, positions, times))
   }
 
-  @layers.flat_map(layer => layer.times.overlapping(times).map(at => layer.obstacles[at]))
+  var found = List<Obstacle>()
+  for layer in @layers {
+    for at in layer.times.overlapping(times) {
+      obstacle = layer.obstacles[at]
+      if positions.any(rect => rect.overlaps(obstacle.placement.rect)) { found.push(obstacle) }
+    }
+  }
+
+  found
+}
+
+pub spec fn is_near(placement: Placement, positions: [Rect], times: [Span]) -> Bool {
+  overlaps_any(placement.during, times) and any rect in positions { rect.overlaps(placement.rect) }
 }

@@ -3,12 +3,12 @@
 part proofs/turns
 
 import ./cue_placing { BrokenPin }
-import ./geometry { Rect, Span, Tick, are_in_sequence, overlaps_any }
+import ./geometry { Rect, Span, Tick, are_in_sequence }
 import ./moves { MoveCosts, MovePrices }
 import ./overlay { Overlay, Placement, Track }
 import ./placing { Collision, Obstacle }
 import ./rules { Job, goes_before }
-import ./screen { Screen }
+import ./screen { Screen, is_near }
 import ./span_index { SpanIndex }
 import ./timeline { Region, Timeline, max_regions }
 
@@ -81,7 +81,7 @@ pub fn place_all(
     overlay = overlays[index]
     times = overlay.times_on_screen()
     regions = regions_during(times, region_times, timeline.regions)
-    obstacles = screen.obstacles_during(times)
+    obstacles = screen.obstacles_near(overlay.positions, times)
     prove has_turn(job, tracks, index) by { turn_has_come(job, tracks, order, turn) }
     prove are_obstacles_of(job, tracks, index, obstacles)
     track = best_track(overlay, regions, obstacles, prices) catch BrokenPin { at } {

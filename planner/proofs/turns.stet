@@ -34,7 +34,7 @@ spec fn are_obstacles_of(job: Job, tracks: [Track], index: Int, obstacles: [Obst
     })
     and every other in 0..tracks.size {
       every placement in tracks[other].placements {
-        if overlaps_any(placement.during, times_of(job.overlays[index])) {
+        if is_near(placement, job.overlays[index].positions, times_of(job.overlays[index])) {
           any each in obstacles { each.placement == placement }
         }
       }
