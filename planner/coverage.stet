@@ -134,7 +134,7 @@ fn hidden_spans(track: Track, region: Region) -> List<Span> {
     }
 
     both = placement.during.intersection(region.during) else continue
-    if region.cost_per_tick(placement.rect) > 0 { hidden.push(both) }
+    if region.weight > 0 and region.rect.overlaps(placement.rect) { hidden.push(both) }
   }
 
   spans.union(hidden)
