@@ -4,7 +4,7 @@
 
 import overlays { Rect, Region, Span }
 import ./support/timing { check_time }
-import ./support/videos { boxes, check_totals, frames, timed_plan, words }
+import ./support/videos { boxes, check_totals, frames, planned, time_to_plan, words }
 
 // No position touches it.
 fn mark(start: Int) -> Region {
@@ -14,23 +14,30 @@ fn mark(start: Int) -> Region {
 fn main() {
   count = if Env.args() is [arg] { arg.to_int() else panic("give a number of marks") } else { 1000 }
 
-  (plain, _) = timed_plan(boxes(), words())
-  check_totals(plain, 141_200, 125)
+  shown = words()
+  early = boxes() + List.filled(count, mark(0))
+  late = boxes() + List.filled_by(count, i => mark(i * frames / count))
+  plan = planned(late, shown)
+  check_totals(plan, 141_200, 125)
+  if plan != planned(boxes(), shown) or plan != planned(early, shown) {
+    panic("the marks changed the plan")
+  }
 
-  (early, early_time) = timed_plan(boxes() + List.filled(count, mark(0)), words())
-  marked = boxes() + List.filled_by(count, i => mark(i * frames / count))
-  (late, late_time) = timed_plan(marked, words())
-  if early != plain or late != plain { panic("the marks changed the plan") }
-
-  // The half is for noise.
-  check_time("Planning among {count} marks", late_time, early_time * 3 / 2)
+  check_time(
+    "Planning among {count} marks",
+    () => time_to_plan(late, shown),
+    () => time_to_plan(early, shown),
+  )
 
   figure = Region {
     rect: Rect { x: 360, y: 940, width: 1200, height: 100 },
     during: Span { start: 135_005, end: frames },
   }
 
-  (dodging, dodging_time) = timed_plan(marked + [figure], words())
-  check_totals(dodging, 1_406_000, 157)
-  check_time("Planning with a figure too", dodging_time, late_time * 2)
+  check_totals(planned(late + [figure], shown), 1_406_000, 157)
+  check_time(
+    "Planning with a figure too",
+    () => time_to_plan(late + [figure], shown),
+    () => time_to_plan(late, shown) * 2,
+  )
 }

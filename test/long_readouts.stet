@@ -3,7 +3,7 @@
 
 import overlays { Cue, Overlay, Rect, Span }
 import ./support/timing { check_time }
-import ./support/videos { timed_plan }
+import ./support/videos { planned, time_one_by_one, time_to_plan }
 
 fn readouts(frames: Int, is_shared: Bool) -> List<Overlay> {
   List.filled_by(8, r => {
@@ -17,9 +17,8 @@ fn readouts(frames: Int, is_shared: Bool) -> List<Overlay> {
   })
 }
 
-fn time_together(frames: Int, is_shared: Bool) -> Duration {
-  (plan, took) = timed_plan([], readouts(frames, is_shared))
-  for r, track in plan.tracks {
+fn check_tracks(shown: [Overlay], frames: Int, is_shared: Bool) {
+  for r, track in planned([], shown).tracks {
     first_free = if is_shared { r } else { 0 }
     if track.cost != 0
         or track.placements.size != frames
@@ -27,8 +26,6 @@ fn time_together(frames: Int, is_shared: Bool) -> Duration {
       panic("a readout isn't in its first free position")
     }
   }
-
-  took
 }
 
 fn main() {
@@ -38,21 +35,19 @@ fn main() {
     27_000
   }
 
-  var separately = 0s
-  for readout in readouts(frames, false) { separately += timed_plan([], [readout]).1 }
+  for is_shared in [false, true] {
+    Console.print(if is_shared { "In one row:" } else { "In their own rows:" })
+    (shown, shorter) = (readouts(frames, is_shared), readouts(frames / 10, is_shared))
+    check_tracks(shown, frames, is_shared)
+    if not is_shared {
+      check_time("One call", () => time_to_plan([], shown), () => time_one_by_one(shown) * 3)
+    }
 
-  own_rows = time_together(frames, false)
-  check_time("Planning them in one call", own_rows, separately * 3)
-
-  // Twice the proportion allows for noise, and for data that no longer fits in a cache.
-  check_time(
-    "Ten times the cues in their own rows",
-    own_rows,
-    time_together(frames / 10, false) * 20,
-  )
-  check_time(
-    "Ten times the cues in one row",
-    time_together(frames, true),
-    time_together(frames / 10, true) * 20,
-  )
+    // Twice the proportion allows for data that no longer fits in a cache.
+    check_time(
+      "Ten times the cues",
+      () => time_to_plan([], shown),
+      () => time_to_plan([], shorter) * 20,
+    )
+  }
 }

@@ -3,7 +3,7 @@
 
 import overlays { Cue, Overlay, Span }
 import ./support/timing { check_time }
-import ./support/videos { boxes, check_totals, rows, timed_plan, whole_video }
+import ./support/videos { boxes, check_totals, planned, rows, time_to_plan, whole_video }
 
 // Each one's time is from its first cue's start to its last one's end.
 fn labels(count: Int, cues_each: Int) -> List<Overlay> {
@@ -19,17 +19,24 @@ fn labels(count: Int, cues_each: Int) -> List<Overlay> {
 }
 
 fn main() {
-  (_, brief_time) = timed_plan(boxes(), labels(5400, 1))
+  (regions, brief) = (boxes(), labels(5400, 1))
   for (count, cues_each) in [(100, 54), (540, 10), (5400, 1)] {
     shown = labels(count, cues_each)
-    (plan, took) = timed_plan(boxes(), shown)
-    check_time("Planning {count} labels of {cues_each} cues", took, brief_time * 3)
+    stretched = shown.map(label => Overlay { ..label, during: whole_video })
+    check_time(
+      "Planning {count} labels of {cues_each} cues",
+      () => time_to_plan(regions, shown),
+      () => time_to_plan(regions, brief) * 3,
+    )
+    check_time(
+      "Giving each the whole video",
+      () => time_to_plan(regions, stretched),
+      () => time_to_plan(regions, brief) * 3,
+    )
+
+    plan = planned(regions, shown)
     if count == 100 { check_totals(plan, 2_005_600, 2312) }
     if count == 5400 { check_totals(plan, 112_960, 656) }
-
-    (same, took_whole) =
-      timed_plan(boxes(), shown.map(label => Overlay { ..label, during: whole_video }))
-    check_time("Giving each the whole video", took_whole, brief_time * 3)
-    if same != plan { panic("the labels' times changed the plan") }
+    if planned(regions, stretched) != plan { panic("the labels' times changed the plan") }
   }
 }

@@ -3,7 +3,7 @@
 import overlays { Cue, Overlay, Rect, Region, Span }
 import random { Rng }
 import ./support/timing { check_time }
-import ./support/videos { frames, rows, timed_plan, whole_video }
+import ./support/videos { frames, rows, time_one_by_one, time_to_plan, whole_video }
 
 fn random_span(edit rng: Rng, longest: Int) -> Span {
   start = rng.below(frames)
@@ -28,14 +28,15 @@ fn check_mixed_regions(edit rng: Rng) {
     positions: rows([940, 40]),
   })
 
-  var mixed = List<Region>(), apart = 0s
-  for (count, longest) in [(300_000, 4), (3000, 1000), (300, frames)] {
-    regions = random_regions(edit rng, count + rng.below(count), longest)
-    mixed.extend(regions)
-    apart += timed_plan(regions, shown).1
-  }
-
-  check_time("Mixing brief and long regions", timed_plan(mixed, shown).1, apart * 2)
+  brief = random_regions(edit rng, 300_000 + rng.below(300_000), 4)
+  longer = random_regions(edit rng, 3000 + rng.below(3000), 1000)
+  lasting = random_regions(edit rng, 300 + rng.below(300), frames)
+  check_time(
+    "Mixing brief and long regions",
+    () => time_to_plan(brief + longer + lasting, shown),
+    () => (time_to_plan(brief, shown) + time_to_plan(longer, shown) + time_to_plan(lasting, shown))
+      * 2,
+  )
 }
 
 // Cues of up to `longest` frames, from the start of the video to `end`, with gaps of up to `gap`.
@@ -73,15 +74,19 @@ fn check_gaps(edit rng: Rng, labels: Int) {
   var dealt = List.filled(labels, List<Cue>())
   for cue in cues { dealt[rng.below(labels)].push(cue) }
 
-  (_, brief_time) = timed_plan(regions, earlier + cues.map(cue => label(cue.during, [cue])))
-  (_, took) = timed_plan(regions, earlier + dealt.map(own => label(whole_video, own)))
-  check_time("Dealing cues among {labels} labels", took, brief_time * 3)
+  brief = earlier + cues.map(cue => label(cue.during, [cue]))
+  returning = earlier + dealt.map(own => label(whole_video, own))
+  check_time(
+    "Dealing cues among {labels} labels",
+    () => time_to_plan(regions, returning),
+    () => time_to_plan(regions, brief) * 3,
+  )
 }
 
 // Tracks that share their time but can't meet take little longer together than alone, however many
 // positions they have.
 fn check_tracks_apart(edit rng: Rng, tracks: Int) {
-  var shown = List<Overlay>(), apart = 0s
+  var shown = List<Overlay>()
   for row in 0..tracks {
     positions = List.filled_by(10 + rng.below(30), k => Rect {
       x: 40 * k,
@@ -92,10 +97,13 @@ fn check_tracks_apart(edit rng: Rng, tracks: Int) {
 
     cues = random_cues(edit rng, 1 + rng.below(4), rng.below(3), frames / 10)
     shown.push(Overlay { name: "readout", during: whole_video, positions, cues })
-    apart += timed_plan([], shown[row..]).1
   }
 
-  check_time("Planning {tracks} tracks together", timed_plan([], shown).1, apart * 3)
+  check_time(
+    "Planning {tracks} tracks together",
+    () => time_to_plan([], shown),
+    () => time_one_by_one(shown) * 3,
+  )
 }
 
 fn main() {

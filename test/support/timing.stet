@@ -2,20 +2,21 @@
 
 import unix { Process }
 
-// Returns the least CPU time that three runs take. Other scripts run beside this one, so a single
-// run or a clock on the wall would be too noisy.
-pub fn time_of<T: Owned, E>(work: fn() -> T fails E) -> (T, Duration) fails E {
-  var least = forever, runs = 0
-  loop {
-    began = Process.read_clock(:thread)
-    result = work()
-    least = min(least, (Process.read_clock(:thread) - began) / 1000 * 1us)
-    runs += 1
-    if runs == 3 { return (result, least) }
-  }
+// It's CPU time, since other scripts run beside this one.
+pub fn time_of<T: Owned, E>(work: fn() -> T fails E) -> Duration fails E {
+  began = Process.read_clock(:thread)
+  _ = work()
+  (Process.read_clock(:thread) - began) / 1000 * 1us
 }
 
-pub fn check_time(name: Str, took: Duration, limit: Duration) {
-  Console.print("{name} took {took}, and may take {limit}")
-  if took > limit { panic("that's too slow") }
+// A busy machine's speed can halve from one second to the next. So the work and its limit are timed
+// in turn, and the work is too slow if it's over the limit in every round.
+pub fn check_time<E>(name: Str, work: fn() -> Duration fails E, limit: fn() -> Duration fails E) fails E {
+  for _ in 0..8 {
+    (took, allowed) = (work(), limit())
+    Console.print("{name} took {took}, and may take {allowed}")
+    if took <= allowed { return }
+  }
+
+  panic("that's too slow")
 }

@@ -32,10 +32,22 @@ pub fn words() -> List<Overlay> {
   })
 }
 
-pub fn timed_plan(take regions: List<Region>, shown: [Overlay]) -> (Plan, Duration) {
+const costs = MoveCosts { mid_scene: 1000, at_scene_change: 1000 }
+
+pub fn planned(regions: [Region], shown: [Overlay]) -> Plan {
+  overlays.plan(Timeline { regions }, shown, costs)
+}
+
+pub fn time_to_plan(regions: [Region], shown: [Overlay]) -> Duration {
   timeline = Timeline { regions }
-  costs = MoveCosts { mid_scene: 1000, at_scene_change: 1000 }
   timing.time_of(() => overlays.plan(timeline, shown, costs))
+}
+
+// Returns the total time for a call for each overlay, with no regions.
+pub fn time_one_by_one(shown: [Overlay]) -> Duration {
+  var total = 0s
+  for overlay in shown { total += time_to_plan([], [overlay]) }
+  total
 }
 
 pub fn check_totals(plan: Plan, cost: Int, covered: Int) {
