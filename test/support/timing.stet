@@ -11,7 +11,8 @@ pub fn time_of<T: Owned, E>(work: fn() -> T fails E) -> Duration fails E {
 
 // A busy machine's speed can halve from one second to the next. So the work and its limit are timed
 // in turn, and the work is too slow if it's over the limit in every round.
-pub fn check_time<E>(name: Str, work: fn() -> Duration fails E, limit: fn() -> Duration fails E) fails E {
+pub fn check_time<E>(name: Str, work: fn() -> Duration fails E, limit: fn() -> Duration fails E)
+    fails E {
   for _ in 0..8 {
     (took, allowed) = (work(), limit())
     Console.print("{name} took {took}, and may take {allowed}")
