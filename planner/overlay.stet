@@ -14,6 +14,9 @@ pub data Cue {
 } where during.start < during.end
 
 // Something to show over the picture.
+//
+// Each limit on its cues is an `every` of its own, which only reads the fields that it's about. So
+// the compiler can see which limits a caller's edit keeps, and needn't test those on every cue.
 pub data Overlay {
   name: Text,
   during: Span,
@@ -31,16 +34,23 @@ pub data Overlay {
     if cues is some(all) {
       every i in 1..all.size { all[i - 1].during.end <= all[i].during.start }
     },
-    if cues is some(all) { are_within(all, during) },
-    if cues is some(all) { all.all(cue => cue.fits(positions)) }
+    if cues is some(all) {
+      every cue in all {
+        during.start <= cue.during.start and cue.during.end <= during.end
+      }
+    },
+    if cues is some(all) {
+      every cue in all {
+        if cue.rects is some(rects) { are_inside(rects, positions) }
+      }
+    },
+    if cues is some(all) {
+      every cue in all {
+        if cue.pin is some(position) { position < positions.size }
+      }
+    }
 
-fn are_within(cues: [Cue], whole: Span) -> Bool {
-  cues.all(cue => whole.start <= cue.during.start and cue.during.end <= whole.end)
-}
-
-fn Cue.fits(self, positions: [Rect]) -> Bool {
-  if @pin is some(position) and position >= positions.size { return false }
-  rects = @rects else return true
+fn are_inside(rects: [Rect], positions: [Rect]) -> Bool {
   rects.size == positions.size and every i in 0..rects.size { rects[i].is_inside(positions[i]) }
 }
 

@@ -16,6 +16,9 @@ fn built(pin: Size?) -> Overlay {
 
 fn pinned_afterwards() -> Overlay {
   var captions = built(none)
+
+  // Unless the compiler knows that the position is there, each edit tests every cue's pin.
+  if captions.positions.size < 2 { panic("there's no second position") }
   if edit captions.cues is some(all) {
     for edit cue in all { cue.pin = 1 }
   }
