@@ -99,6 +99,10 @@ fn covers_by(
   }
 
   nearby = region_times.overlapping(track.times_on_screen())
+  prove every region: Size, tick: Tick {
+    if region < regions.size and hides(track, regions[region], tick) { nearby.has(region) }
+  }
+
   var covers = List<Cover>()
   for at, region in nearby {
     invariant every tick: Tick {

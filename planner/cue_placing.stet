@@ -140,6 +140,7 @@ fn totals_in(
   bounds = overlay.positions[position]
   costs = covering_costs(placements, bounds, regions)
   in_reach = obstacles.filter(obstacle => obstacle.placement.rect.overlaps(bounds))
+  prove block_inside(in_reach, obstacles, bounds)
   obstacle_times = SpanIndex.new(in_reach.map(obstacle => obstacle.placement.during))
   var totals: List<Score> = [Score {}]
   for at, placement in placements {
@@ -150,6 +151,7 @@ fn totals_in(
     )
 
     nearby = obstacles_during(placement.during, obstacle_times, in_reach)
+    proof same_time_is_blocked(nearby, in_reach, obstacles, placement, bounds)
     proof cue_is_chargeable(placement.rect, placement.during, regions, obstacles)
     penalty = if is_pinned_elsewhere(cues[at], position) { pin_penalty } else { 0 }
     score = Score { collisions: penalty + ticks_blocked(placement, nearby), cost: costs[at] }

@@ -83,6 +83,15 @@ pub fn place_all(
     regions = regions_during(times, region_times, timeline.regions)
     obstacles = screen.obstacles_near(overlay.positions, times)
     prove has_turn(job, tracks, index) by { turn_has_come(job, tracks, order, turn) }
+    prove times == times_of(overlay)
+    prove every other in 0..tracks.size {
+      every placement in tracks[other].placements {
+        if is_near(placement, overlay.positions, times) {
+          obstacles.has(Obstacle { overlay: other, placement })
+        }
+      }
+    }
+
     prove are_obstacles_of(job, tracks, index, obstacles)
     track = best_track(overlay, regions, obstacles, prices) catch BrokenPin { at } {
       proof pins_leave_no_room(job, tracks, index, at)
@@ -104,6 +113,8 @@ pub fn place_all(
     }
 
     proof track_is_cheapest(job, tracks, index, regions, obstacles, prices, track)
+    proof open_paths_miss_all(job, tracks, index, obstacles, track)
+    proof all_still_stay_apart(job, tracks, index, track)
     prove every i in order[..turn] { job.is_cheapest(tracks.with_item_at(index, track), i) } by {
       later_track_changes_nothing(job, tracks, i, index, track)
     }
@@ -132,6 +143,11 @@ fn best_track(
 
 // Picks the overlay whose time starts first, and then the first tick at which it's in the way.
 fn collision_to_report(collisions: [Collision], overlays: [Overlay]) -> Collision? {
+  proved require every each in collisions { each.overlay < overlays.size }
+  claim never panics
+  claim (result is none) == collisions.is_empty()
+  claim if result is some(chosen) { collisions.has(chosen) }
+
   collisions.min_by(each => (overlays[each.overlay].during.start, each.overlay, each.at))
 }
 

@@ -98,6 +98,14 @@ spec fn block_the_same(nearby: [Obstacle], all: [Obstacle], span: Span) -> Bool 
   }
 }
 
+spec fn block_inside(in_reach: [Obstacle], all: [Obstacle], bounds: Rect) -> Bool {
+  every rect: Rect, tick: Tick {
+    if lies_in(rect, bounds) {
+      is_blocked(in_reach, rect, tick) == is_blocked(all, rect, tick)
+    }
+  }
+}
+
 spec fn time_shared(a: Span, b: Span) -> Int { max(min(a.end, b.end) - max(a.start, b.start), 0) }
 
 // What one region adds to the cost of filling `rect` for this time.
@@ -111,6 +119,27 @@ proof fn cues_are_in_order(overlay: Overlay, cues: [Cue]) {
   require has_cues(overlay, cues)
   claim every j in 0..cues.size {
     every i in 0..j { cues[i].during.end <= cues[j].during.start }
+  }
+}
+
+proof fn same_time_is_blocked(
+  nearby: [Obstacle],
+  in_reach: [Obstacle],
+  all: [Obstacle],
+  placement: Placement,
+  bounds: Rect,
+) {
+  spec (rect, during) = (placement.rect, placement.during)
+
+  require block_the_same(nearby, in_reach, during),
+    block_inside(in_reach, all, bounds),
+    lies_in(rect, bounds)
+
+  claim time_blocked(nearby, rect, during.start, during.end)
+    == time_blocked(all, rect, during.start, during.end)
+
+  prove every tick in during.start..during.end {
+    is_blocked(nearby, rect, tick) == is_blocked(all, rect, tick)
   }
 }
 

@@ -202,6 +202,24 @@ proof fn open_paths_miss_all(
 ) {
   require are_obstacles_of(job, tracks, index, obstacles), rules.is_path(job.overlays[index], path)
   claim job.is_open(tracks, index, path) == misses_all(path.placements, obstacles)
+
+  only_near_ones_collide(job.overlays[index], path)
+}
+
+proof fn only_near_ones_collide(overlay: Overlay, path: Track) {
+  require rules.keeps_own_rules(overlay, path)
+  claim every own in path.placements {
+    every other: Placement {
+      if rules.collide(own, other) { is_near(other, overlay.positions, times_of(overlay)) }
+    }
+  }
+}
+
+proof fn all_still_stay_apart(job: Job, tracks: [Track], index: Int, track: Track) {
+  require has_turn(job, tracks, index),
+    rules.all_stay_apart(tracks),
+    job.is_open(tracks, index, track)
+  claim rules.all_stay_apart(tracks.with_item_at(index, track))
 }
 
 proof fn track_is_cheapest(
@@ -223,6 +241,7 @@ proof fn track_is_cheapest(
   claim job.is_cheapest(tracks.with_item_at(index, track), index)
 
   placed = tracks.with_item_at(index, track)
+  open_paths_miss_all(job, tracks, index, obstacles, track)
   missing_all_takes_no_time(track.placements, obstacles)
   costs_agree(job, overlay, regions, prices, track)
   prove every rival: Track {
@@ -233,6 +252,7 @@ proof fn track_is_cheapest(
             <= rules.moves_of(overlay, rival.placements))
     }
   } by {
+    open_paths_miss_all(job, tracks, index, obstacles, rival)
     missing_all_takes_no_time(rival.placements, obstacles)
   }
 }
