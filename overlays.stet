@@ -117,6 +117,7 @@ pub fn plan(timeline: Timeline, overlays: [Overlay], move_costs: MoveCosts) -> P
   prove every i in 0..overlays.size {
     rules.keeps_pins(overlays[i], tracks[i]) and rules.is_drawn_at_its_pins(overlays[i], tracks[i])
   } by {
+    // A path that keeps its pins is also drawn there.
     rules.path_is_drawn_at_its_pins(overlays[i], tracks[i])
   }
 

@@ -105,6 +105,7 @@ fn covers_by(
 
   var covers = List<Cover>()
   for at, region in nearby {
+    // The covers so far are those of the regions that are done.
     invariant every tick: Tick {
       is_reported(covers, tick) == any done in nearby[..at] { hides(track, regions[done], tick) }
     }
@@ -114,6 +115,7 @@ fn covers_by(
         == (nearby[..at].has(each) and hides(track, regions[each], tick))
     }
 
+    // Each region comes once, so its covers never need joining to earlier ones.
     invariant are_joined(covers)
     invariant every cover in covers { nearby[..at].has(cover.region) }
 

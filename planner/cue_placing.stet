@@ -140,7 +140,6 @@ fn totals_in(
   bounds = overlay.positions[position]
   costs = covering_costs(placements, bounds, regions)
   in_reach = obstacles.filter(obstacle => obstacle.placement.rect.overlaps(bounds))
-  prove block_inside(in_reach, obstacles, bounds)
   obstacle_times = SpanIndex.new(in_reach.map(obstacle => obstacle.placement.during))
   var totals: List<Score> = [Score {}]
   for at, placement in placements {

@@ -45,6 +45,7 @@ pub fn best_route(problem: CueProblem) -> CueRoute {
       bests[bests.size - 1].score.exact().is_at_most(problem.score_of(rival))
     }
   } by {
+    // That lemma holds of any path, and not just the traced one.
     no_path_beats_best(problem, bests, rival, problem.count())
   }
 

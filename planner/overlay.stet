@@ -83,7 +83,6 @@ fn length_of(cues: [Cue]) -> Int {
 internal fn Track.times_on_screen(self) -> List<Span> {
   claim are_in_sequence(result)
 
-  proof placements_are_in_order(self)
   @placements.map(placement => placement.during)
 }
 

@@ -31,12 +31,7 @@ pub fn Screen.add(edit self, overlay: Size, track: Track) {
         or (each.overlay == overlay and track.placements.has(each.placement)))
   }
 
-  obstacles = track.placements.map(placement => Obstacle { overlay, placement })
-  prove every each: Obstacle {
-    obstacles.has(each) == (each.overlay == overlay and track.placements.has(each.placement))
-  }
-
-  add_layer(edit @layers, obstacles)
+  add_layer(edit @layers, track.placements.map(placement => Obstacle { overlay, placement }))
 }
 
 // The new layer takes in each last one that isn't over twice its size.
@@ -69,7 +64,6 @@ pub fn Screen.obstacles_near(self, positions: [Rect], times: [Span]) -> List<Obs
 
   var found = List<Obstacle>()
   for at, layer in @layers {
-    invariant every each in found { @has(each) and is_near(each.placement, positions, times) }
     invariant every done in @layers[..at] {
       every each in done.obstacles {
         if is_near(each.placement, positions, times) { found.has(each) }
@@ -95,20 +89,12 @@ fn Layer.obstacles_near(self, positions: [Rect], times: [Span]) -> List<Obstacle
   nearby = @times.overlapping(times)
   var found = List<Obstacle>()
   for turn, at in nearby {
-    invariant every each in found {
-      @obstacles.has(each) and is_near(each.placement, positions, times)
-    }
-
     invariant every done in nearby[..turn] {
       if is_near(@obstacles[done].placement, positions, times) { found.has(@obstacles[done]) }
     }
 
     obstacle = @obstacles[at]
     if touches_any(obstacle.placement.rect, positions) { found.push(obstacle) }
-  }
-
-  prove every at in 0..@obstacles.size {
-    if is_near(@obstacles[at].placement, positions, times) { nearby.has(at) }
   }
 
   found

@@ -25,12 +25,10 @@ pub fn SpanIndex.new(take spans: List<Span>) -> SpanIndex {
   by_length = group_by_length(spans)
   var groups = List<Group>()
   for at, members in by_length {
-    invariant every group in groups { is_sound(group, spans) }
     invariant every done in by_length[..at] {
       every index in done { is_grouped(index, groups) }
     }
 
-    invariant groups.sum(group => group.members.size) == by_length[..at].sum(done => done.size)
     invariant every index: Size {
       times_grouped(index, groups) == by_length[..at].sum(done => done.count_of(index))
     }
@@ -87,6 +85,7 @@ fn runs_of(members: [Size], spans: [Span]) -> List<Run> {
 
   var runs = List.filled_by(members.size, at => Run { next: at + 1, end: spans[members[at]].end })
   for at in reverse 0..runs.size {
+    // A run that takes in two others lasts as long as the longest of its parts.
     invariant are_runs_of(runs, members, spans)
 
     left = runs.get(at + 1) else continue
@@ -116,7 +115,6 @@ pub fn SpanIndex.overlapping(self, times: [Span]) -> List<Size> {
   for at, group in @groups {
     invariant found.size <= @groups[..at].sum(each => each.members.size)
     invariant every index: Size { found.count_of(index) <= times_grouped(index, @groups[..at]) }
-    invariant every index in found { index < @spans.size and overlaps_any(@spans[index], times) }
     invariant every done in @groups[..at] {
       every index in done.members {
         if overlaps_any(@spans[index], times) { found.has(index) }

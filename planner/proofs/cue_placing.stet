@@ -137,10 +137,6 @@ proof fn same_time_is_blocked(
 
   claim time_blocked(nearby, rect, during.start, during.end)
     == time_blocked(all, rect, during.start, during.end)
-
-  prove every tick in during.start..during.end {
-    is_blocked(nearby, rect, tick) == is_blocked(all, rect, tick)
-  }
 }
 
 proof fn regions_add_up(regions: [Region], rect: Rect, during: Span) {
@@ -371,6 +367,8 @@ proof fn pins_come_first(
   claim ranks_no_worse(overlay, track, rival, regions, obstacles, prices)
 
   collisions_fit(track, obstacles, track.placements.size)
+
+  // The rival's collisions have the same bound.
   collisions_fit(rival, obstacles, rival.placements.size)
 
   // So one more broken pin outweighs any difference in collisions.

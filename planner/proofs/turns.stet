@@ -252,6 +252,7 @@ proof fn track_is_cheapest(
             <= rules.moves_of(overlay, rival.placements))
     }
   } by {
+    // An open rival collides for no time, so it can only lose on cost or on moves.
     open_paths_miss_all(job, tracks, index, obstacles, rival)
     missing_all_takes_no_time(rival.placements, obstacles)
   }
@@ -315,6 +316,7 @@ proof fn refusal_is_right(
   prove every path: Track {
     if rules.is_path(overlay, path) { not job.is_open(tracks, index, path) }
   } by {
+    // An open path would collide for less time than the best track does.
     open_paths_miss_all(job, tracks, index, obstacles, path)
     missing_all_takes_no_time(path.placements, obstacles)
   }
