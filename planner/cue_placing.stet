@@ -76,13 +76,15 @@ fn problem_for(
   claim has_scores_of(result, overlay, cues, regions, obstacles)
   claim result.is_steady()
 
+  obstacle_times = SpanIndex.new(obstacles.map(obstacle => obstacle.placement.during))
+  blocked = cues.map(cue => blocked_times(overlay, cue, obstacle_times, obstacles))
   var totals = List<List<Score>>()
   for position in 0..overlay.positions.size {
     invariant totals.size == position and every done in 0..position {
       are_totals_of(totals[done], overlay, cues, done, regions, obstacles)
     }
 
-    totals.push(totals_in(overlay, cues, position, regions, obstacles))
+    totals.push(totals_in(overlay, cues, position, regions, blocked, proof_only(obstacles)))
   }
 
   problem = CueProblem {
@@ -115,6 +117,27 @@ fn placements_in(overlay: Overlay, cues: [Cue], position: Size) -> List<Placemen
   cues.map(cue => place(overlay, cue, position))
 }
 
+// Returns how long the cue would collide for in each position, or none if nothing shares its time.
+// Its obstacles are looked up once for all of its positions.
+fn blocked_times(
+  overlay: Overlay,
+  cue: Cue,
+  times: SpanIndex,
+  obstacles: [Obstacle],
+) -> List<Int>? {
+  proved require times.spans == obstacles.map(obstacle => obstacle.placement.during)
+  proved require (cue.rects else overlay.positions).size == overlay.positions.size
+  claim never panics
+  claim are_times_of(result, overlay, cue, obstacles)
+
+  nearby = obstacles_during(cue.during, times, obstacles)
+  if nearby.is_empty() { return none }
+  List.filled_by(
+    overlay.positions.size,
+    position => ticks_blocked(place(overlay, cue, position), nearby),
+  )
+}
+
 fn obstacles_during(span: Span, times: SpanIndex, obstacles: [Obstacle]) -> List<Obstacle> {
   proved require times.spans == obstacles.map(obstacle => obstacle.placement.during)
   claim never panics
@@ -129,18 +152,17 @@ fn totals_in(
   cues: [Cue],
   position: Size,
   regions: [Region],
-  obstacles: [Obstacle],
+  blocked: [List<Int>?],
+  obstacles: ProofOnly<List<Obstacle>>,
 ) -> List<Score> {
   proved require regions.size <= max_regions and has_cues(overlay, cues) and cues.size > 0
   proved require position < overlay.positions.size
+  proved require are_blocked_times(blocked, overlay, cues, obstacles)
   claim never panics
   claim are_totals_of(result, overlay, cues, position, regions, obstacles)
 
   placements = placements_in(overlay, cues, position)
-  bounds = overlay.positions[position]
-  costs = covering_costs(placements, bounds, regions)
-  in_reach = obstacles.filter(obstacle => obstacle.placement.rect.overlaps(bounds))
-  obstacle_times = SpanIndex.new(in_reach.map(obstacle => obstacle.placement.during))
+  costs = covering_costs(placements, overlay.positions[position], regions)
   var totals: List<Score> = [Score {}]
   for at, placement in placements {
     invariant are_totals_of(totals, overlay, cues[..at], position, regions, obstacles)
@@ -149,11 +171,10 @@ fn totals_in(
       if at == 0 { 0 } else { cues[at - 1].during.end - cues[0].during.start },
     )
 
-    nearby = obstacles_during(placement.during, obstacle_times, in_reach)
-    proof same_time_is_blocked(nearby, in_reach, obstacles, placement, bounds)
     proof cue_is_chargeable(placement.rect, placement.during, regions, obstacles)
     penalty = if is_pinned_elsewhere(cues[at], position) { pin_penalty } else { 0 }
-    score = Score { collisions: penalty + ticks_blocked(placement, nearby), cost: costs[at] }
+    ticks = if blocked[at] is some(times) { times[position] } else { 0 }
+    score = Score { collisions: penalty + ticks, cost: costs[at] }
     totals.push(totals[at].plus(score))
   }
 
@@ -210,14 +231,14 @@ fn charge_for(region: Region, placements: [Placement], edit costs: List<i128>) {
   }
 }
 
-fn ticks_blocked(placement: Placement, obstacles: [Obstacle]) -> i128 {
+fn ticks_blocked(placement: Placement, obstacles: [Obstacle]) -> Int {
   claim never panics
   claim result
     == time_blocked(obstacles, placement.rect, placement.during.start, placement.during.end)
 
   blocked = placing.blocked_spans(placement.rect, obstacles)
   proof spans_add_up(blocked, obstacles, placement.rect, placement.during)
-  blocked.sum(span => i128(shared_ticks(span, placement.during)))
+  Int(blocked.sum(span => i128(shared_ticks(span, placement.during))))
 }
 
 fn shared_ticks(a: Span, b: Span) -> Int { max(min(a.end, b.end) - max(a.start, b.start), 0) }

@@ -98,11 +98,26 @@ spec fn block_the_same(nearby: [Obstacle], all: [Obstacle], span: Span) -> Bool 
   }
 }
 
-spec fn block_inside(in_reach: [Obstacle], all: [Obstacle], bounds: Rect) -> Bool {
-  every rect: Rect, tick: Tick {
-    if lies_in(rect, bounds) {
-      is_blocked(in_reach, rect, tick) == is_blocked(all, rect, tick)
-    }
+spec fn are_blocked_times(
+  blocked: [List<Int>?],
+  overlay: Overlay,
+  cues: [Cue],
+  obstacles: [Obstacle],
+) -> Bool {
+  blocked.size == cues.size
+    and every at in 0..cues.size { are_times_of(blocked[at], overlay, cues[at], obstacles) }
+}
+
+spec fn are_times_of(
+  blocked: List<Int>?,
+  overlay: Overlay,
+  cue: Cue,
+  obstacles: [Obstacle],
+) -> Bool {
+  rects = cue.rects else overlay.positions
+  every position in 0..rects.size {
+    ticks = time_blocked(obstacles, rects[position], cue.during.start, cue.during.end)
+    if blocked is some(times) { times.get(position) == ticks } else { ticks == 0 }
   }
 }
 
@@ -120,23 +135,6 @@ proof fn cues_are_in_order(overlay: Overlay, cues: [Cue]) {
   claim every j in 0..cues.size {
     every i in 0..j { cues[i].during.end <= cues[j].during.start }
   }
-}
-
-proof fn same_time_is_blocked(
-  nearby: [Obstacle],
-  in_reach: [Obstacle],
-  all: [Obstacle],
-  placement: Placement,
-  bounds: Rect,
-) {
-  spec (rect, during) = (placement.rect, placement.during)
-
-  require block_the_same(nearby, in_reach, during),
-    block_inside(in_reach, all, bounds),
-    lies_in(rect, bounds)
-
-  claim time_blocked(nearby, rect, during.start, during.end)
-    == time_blocked(all, rect, during.start, during.end)
 }
 
 proof fn regions_add_up(regions: [Region], rect: Rect, during: Span) {
