@@ -128,7 +128,7 @@ fn blocked_times(
   proved require times.spans == obstacles.map(obstacle => obstacle.placement.during)
   proved require (cue.rects else overlay.positions).size == overlay.positions.size
   claim never panics
-  claim are_times_of(result, overlay, cue, obstacles)
+  claim are_times_of(result, overlay, cue, obstacles) and could_be_times_of(result, overlay, cue)
 
   nearby = obstacles_during(cue.during, times, obstacles)
   if nearby.is_empty() { return none }
@@ -157,15 +157,22 @@ fn totals_in(
 ) -> List<Score> {
   proved require regions.size <= max_regions and has_cues(overlay, cues) and cues.size > 0
   proved require position < overlay.positions.size
-  proved require are_blocked_times(blocked, overlay, cues, obstacles)
+  proved require blocked.size == cues.size
+    and every at in 0..cues.size { could_be_times_of(blocked[at], overlay, cues[at]) }
   claim never panics
-  claim are_totals_of(result, overlay, cues, position, regions, obstacles)
+  claim if are_blocked_times(blocked, overlay, cues, obstacles) {
+    are_totals_of(result, overlay, cues, position, regions, obstacles)
+  }
 
   placements = placements_in(overlay, cues, position)
   costs = covering_costs(placements, overlay.positions[position], regions)
   var totals: List<Score> = [Score {}]
   for at, placement in placements {
-    invariant are_totals_of(totals, overlay, cues[..at], position, regions, obstacles)
+    invariant totals.size == at + 1
+    invariant if are_blocked_times(blocked, overlay, cues, obstacles) {
+      are_totals_of(totals, overlay, cues[..at], position, regions, obstacles)
+    }
+
     invariant is_chargeable(
       totals[at].exact(),
       if at == 0 { 0 } else { cues[at - 1].during.end - cues[0].during.start },
@@ -233,6 +240,7 @@ fn charge_for(region: Region, placements: [Placement], edit costs: List<i128>) {
 
 fn ticks_blocked(placement: Placement, obstacles: [Obstacle]) -> Int {
   claim never panics
+  claim 0 <= result <= placement.during.end - placement.during.start
   claim result
     == time_blocked(obstacles, placement.rect, placement.during.start, placement.during.end)
 

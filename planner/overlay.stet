@@ -41,7 +41,10 @@ pub data Overlay {
     },
     if cues is some(all) {
       every cue in all {
-        if cue.rects is some(rects) { are_inside(rects, positions) }
+        if cue.rects is some(rects) {
+          rects.size == positions.size
+            and every i in 0..rects.size { rects[i].is_inside(positions[i]) }
+        }
       }
     },
     if cues is some(all) {
@@ -49,10 +52,6 @@ pub data Overlay {
         if cue.pin is some(position) { position < positions.size }
       }
     }
-
-fn are_inside(rects: [Rect], positions: [Rect]) -> Bool {
-  rects.size == positions.size and every i in 0..rects.size { rects[i].is_inside(positions[i]) }
-}
 
 // A stay in one place, or one cue. `position` is an index into the overlay's `positions`, and
 // `rect` is what it fills there.

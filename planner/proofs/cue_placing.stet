@@ -121,6 +121,14 @@ spec fn are_times_of(
   }
 }
 
+// A precondition can't say `are_times_of`, since an importer's proofs don't know that
+// `Rect.overlaps` returns.
+spec fn could_be_times_of(blocked: List<Int>?, overlay: Overlay, cue: Cue) -> Bool {
+  times = blocked else return true
+  times.size == overlay.positions.size
+    and every ticks in times { 0 <= ticks <= cue.during.end - cue.during.start }
+}
+
 spec fn time_shared(a: Span, b: Span) -> Int { max(min(a.end, b.end) - max(a.start, b.start), 0) }
 
 // What one region adds to the cost of filling `rect` for this time.
