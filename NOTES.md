@@ -23,6 +23,9 @@ to 4, and all of the overlay's pins.
 9. No plan shows a pinned cue in any other position.
 10. Pinning a cue to the position that the plan already gave it leaves the whole plan as it was.
 11. A call with no pins gets the answer that it got before there were pins, as quickly.
+12. An overlay is only slowed by the regions and overlays that are on screen along with it, apart
+    from the time to look those up.
+13. A value outside the limits is refused at once, whether I build it or edit one into it.
 
 ## Other rules
 - Of paths that tie on cost and on moves, the last stay takes the position that's listed first, and
@@ -37,6 +40,8 @@ to 4, and all of the overlay's pins.
 - If an overlay's pins can't all be kept, and an earlier overlay is in its way too, the refusal is
   about the pins.
 - `pin` is a field of `Cue`, so a pattern that lists all of a cue's fields has to have it or `..`.
+- Editing a built overlay may test all of its cues again, since a bad edit has to be refused at
+  once. README.md gives the quick ways.
 - The search is always exact, and nothing is refused for being slow.
 - The one-second target for 270,000 regions is for brief ones. Long ones may take the times that
   README.md gives.

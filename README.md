@@ -162,6 +162,49 @@ covered from 100 to 200
 - A pin doesn't overrule `min_hold`, `is_still` or an earlier overlay. If it can't be kept along
   with those, `plan` fails with `NoRoom` (see [What comes out](#what-comes-out)).
 
+### Changing a long track
+
+An overlay tests its limits as you edit it, so that a bad value is refused at once. An edit that the
+compiler can't see is safe goes over all the cues, so editing each in turn takes time that grows
+with the square of their number. For 27,000 cues, setting each pin that way took 0.5 s and adding
+each cue took 2 to 4 s. For 54,000 they took 5 s and 17 s. `stet check` warns of such an edit with
+`slow-guard`. These two ways each take a few milliseconds, even for 270,000 cues:
+
+```stet
+import video/overlays { Cue, Overlay, Rect, Span }
+
+// Test the position first, and each pin needs no test of its own.
+fn pin_all(edit overlay: Overlay, position: Size) {
+  if position >= overlay.positions.size { panic("there's no such position") }
+  if edit overlay.cues is some(cues) {
+    for edit cue in cues { cue.pin = position }
+  }
+}
+
+// To add cues, or for any other change, edit a list of your own and give it to the overlay once.
+fn add_cues(edit overlay: Overlay, start: Int, end: Int) {
+  var cues: List<Cue> = overlay.cues else []
+  for tick in start..end { cues.push(Cue { during: Span { start: tick, end: tick + 1 } }) }
+
+  // allow(slow-guard): the cues are only tested once.
+  overlay.cues = cues
+}
+
+fn main() {
+  bottom = Rect { x: 290, y: 620, width: 700, height: 80 }
+  top = Rect { ..bottom, y: 20 }
+  during = Span { start: 0, end: 270_000 }
+  var readout = Overlay { name: "readout", during, positions: [bottom, top] }
+
+  add_cues(edit readout, during.start, during.end)
+  pin_all(edit readout, 1)
+  if readout.cues is some(cues) { Console.print("{cues.count(cue => cue.pin == 1)} pinned cues") }
+}
+```
+```text
+270000 pinned cues
+```
+
 ### What goes in
 
 Time is in whole *ticks*, of any unit that you like. Use frames if moves have to land on frames. A
@@ -208,10 +251,18 @@ one that's out of place on a path that breaks the fewest pins.
 ### Speed
 
 The search is exact, and jumps from one change to the next. Three hours of video in microseconds,
-with a million regions and 5,400 overlays of 3 to 25 positions, takes under 2 s and about 250 MB
+with a million regions and 5,400 overlays of 3 to 25 positions, takes under 2 s and about 270 MB
 ([test/long_video.stet](test/long_video.stet)). Three hours of captions, with 3,000 cues, 4
 positions and 270,000 regions, takes about 0.15 s and 50 MB, in frames or in microseconds, with or
-without pins ([test/long_captions.stet](test/long_captions.stet)). Three things take far longer:
+without pins ([test/long_captions.stet](test/long_captions.stet)).
+
+An overlay only takes time for what's on screen along with it, and not for its gaps or the rest of
+its `during`. Among a million regions, 5,400 cues take about 0.1 s, however they're shared among
+labels ([test/returning_labels.stet](test/returning_labels.stet)). A track with 25 positions and a
+cue for each of 270,000 frames takes about 0.5 s. Eight of them take 3.5 s in rows of their own, and
+6.5 s and 1.1 GB in one row ([test/long_readouts.stet](test/long_readouts.stet)).
+
+Four things take far longer:
 - **Hundreds of positions.** An overlay's time grows with its number of positions times the number
   of changes under them. 500 among 100,000 regions took 13 s and 500 MB.
 - **A fine clock, if an overlay has to move about once every `min_hold` for a long time.** Time and
@@ -219,9 +270,24 @@ without pins ([test/long_captions.stet](test/long_captions.stet)). Three things 
   and 190 MB, and 8,000 took 9 s and 3 GB. In frames, 8,000 took 0.1 s
   ([test/steady_slides.stet](test/steady_slides.stet)), since the search never takes more steps
   than there are ticks. So use frames if you can. An overlay with cues doesn't have this problem.
-- **Very many regions that each last through hundreds of cues.** Time grows with the number of pairs
-  of a cue and a region that share some time. Those captions took 0.25 s when all 270,000 regions
-  lasted a minute, 1.5 s and 400 MB at ten minutes, and 5 s or more when they lasted to the end.
+- **Many lasting regions, under many cues or many short overlays.** Time grows with the number of
+  pairs of a region and a cue that share some time, even if no position touches the region. An
+  overlay without cues counts as one cue. 27,000 short overlays took 0.5 s among 1,000 marks that
+  last to the end, and 3 s among 9,000, which is 120 million pairs
+  ([test/lasting_marks.stet](test/lasting_marks.stet)).
+- **Millions of covers.** Time and memory both grow with the size of `Plan.covers`, and you can't
+  leave those out. Allow 65 MB and 0.25 s for each million. Each of the pairs above gives at most
+  one cover for a cue, and none unless a position overlaps the region, so counting them gives a
+  limit beforehand. An overlay without cues can cover a region again each time that it moves. These
+  are for 3,000 captions with 4 positions, and a new region in each of 270,000 frames
+  ([test/many_covers.stet](test/many_covers.stet)):
+
+  | Each region | Lasts | Pairs | Covers | Time | Memory |
+  |-|-|-|-|-|-|
+  | 600 by 600 | a minute | 5 million | 1.3 million | 0.3 s | 130 MB |
+  | 600 by 600 | ten minutes | 44 million | 13 million | 3 s | 860 MB |
+  | 9 by 9 | to the end | 405 million | 26 million | 7 s | 1.7 GB |
+  | 600 by 600 | to the end | 405 million | 117 million | 30 s | 7.6 GB |
 
 ## What's proved, and what isn't
 
@@ -270,13 +336,16 @@ Where the proofs stop:
   one or its pins, even where that would cost them nothing.
 
 Checked at run time:
-- The limits on the types, as you build each value.
+- The limits on the types, as you build or edit each value.
 
 Only tested:
 - How ties are settled. Whole plans are compared with two slow models on over 13,000 random
   timelines, some with cues, pins, dozens of positions or hundreds of overlays. One model tries
   every possible path.
 - That pinning a cue to where the plan already has it changes nothing, since that rests on ties.
+- Which blocker and tick a refusal names, if its path meets several.
+- How long a call takes. Scripts in test/ compare the times of calls that should be about as quick
+  as each other, on fixed and on random videos.
 - The wording of `NoRoom`'s message.
 - That a program which imports the package can be released, even one that says `must not panic`.
-  Scripts in test/ release four, including the three examples above.
+  Scripts in test/ release five, including the four examples above.

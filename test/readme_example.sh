@@ -18,9 +18,12 @@ release
 out/main | diff expected.txt -
 
 # The other examples aren't released afresh, so they can reuse the package's proofs from above.
-for example in 2 3; do
+for example in 2 3 4; do
   block stet $example > src/main.stet
   block text $example > expected.txt
   stet release
   out/main | diff expected.txt -
 done
+
+# The last one shows the quick ways to edit an overlay, so it mustn't have a slow one.
+if stet check 2>&1 | grep slow-guard; then exit 1; fi

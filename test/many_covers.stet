@@ -1,0 +1,35 @@
+// Measures how time and memory grow with the number of covers. There are 3,000 captions, and a new
+// square region in each frame. Each region is 600 wide and lasts 1,500 frames, unless the arguments
+// give that width and length.
+
+import overlays { Cue, MoveCosts, Overlay, Rect, Region, Span, Timeline }
+import random
+import unix { Process }
+import ./support/videos { frames, rows, whole_video }
+
+fn main() {
+  numbers = Env.args().map(arg => arg.to_int() else panic("give a width and a number of frames"))
+  (width, length) = (numbers.get(0) else 600, numbers.get(1) else 1500)
+
+  var rng = random.new(1), timeline = Timeline {}
+  for start in 0..frames {
+    rect = Rect { x: rng.below(1920 - width), y: rng.below(1080 - width), width, height: width }
+    timeline.regions.push(Region { rect, during: Span { start, end: min(start + length, frames) } })
+  }
+
+  // Each cue has a gap after it, so it covers each region afresh.
+  cues = List.filled_by(3000, at => Cue { during: Span { start: 90 * at, end: 90 * at + 80 } })
+  captions = Overlay {
+    name: "captions",
+    during: whole_video,
+    positions: rows([940, 40, 340, 640]),
+    cues,
+  }
+
+  began = Clock.monotonic()
+  plan = overlays.plan(timeline, [captions], MoveCosts { mid_scene: 1000, at_scene_change: 100 })
+  took = Clock.monotonic() - began
+
+  :ok(_, _, peak) = Process.resource_usage() else panic("the memory can't be measured")
+  Console.print("{plan.covers.size} covers took {took} and {peak / 1_000_000} MB")
+}
