@@ -3,17 +3,7 @@
 import overlays { Cue, Overlay, Rect, Span }
 import sim
 import tasks
-
-const low = Rect { x: 0, y: 80, width: 100, height: 20 }
-const high = Rect { x: 0, y: 0, width: 100, height: 20 }
-
-fn captions(times: [(Int, Int)], rects: List<Rect>? = none, pin: Int? = none) -> Overlay {
-  cues = times.map(((start, end)) => {
-    Cue { during: Span { start, end }, rects, pin: pin.map(position => Size(position)) }
-  })
-
-  Overlay { name: "captions", during: Span { start: 0, end: 100 }, positions: [low, high], cues }
-}
+import ./stories { captions, high, low }
 
 // Building a value outside its type's limits panics.
 fn is_refused(times: List<(Int, Int)>, rects: List<Rect>? = none, pin: Int? = none) -> Bool {

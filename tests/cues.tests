@@ -1,40 +1,7 @@
 // Small stories about a track of cues.
 
-import overlays {
-  Cover, Cue, MoveCosts, NoRoom, Overlay, Placement, Plan, Rect, Region, Span, Tick, Timeline,
-  Track,
-}
-
-const low = Rect { x: 0, y: 80, width: 100, height: 20 }
-const high = Rect { x: 0, y: 0, width: 100, height: 20 }
-
-fn span(start: Int, end: Int) -> Span { Span { start, end } }
-
-fn region(rect: Rect, start: Int, end: Int, weight: Int = 100) -> Region {
-  Region { rect, during: span(start, end), weight }
-}
-
-fn captions(times: [(Int, Int)]) -> Overlay {
-  cues = times.map(((start, end)) => Cue { during: span(start, end) })
-  Overlay { name: "captions", during: span(0, 100), positions: [low, high], cues }
-}
-
-fn fixed(name: Str, rect: Rect, start: Int, end: Int) -> Overlay {
-  Overlay { name, during: span(start, end), positions: [rect] }
-}
-
-fn planned(regions: [Region], shown: [Overlay], scene_changes: List<Tick> = []) -> Plan {
-  costs = MoveCosts { mid_scene: 50, at_scene_change: 10 }
-  overlays.plan(Timeline { regions, scene_changes }, shown, costs)
-}
-
-// Writes a track as in "0-10 low, 20-30 high for 50", with each placement and then the cost.
-fn path(track: Track) -> Text {
-  names = ["low", "high"]
-  placements =
-    track.placements.map(each => "{each.during.start}-{each.during.end} {names[each.position]}")
-  "{placements.join(", ")} for {track.cost}"
-}
+import overlays { Cover, Cue, NoRoom, Overlay, Placement, Plan, Rect, Tick, Track }
+import ./stories { captions, fixed, high, low, path, planned, region, span }
 
 test "in a gap, captions are off screen and cover nothing" {
   plan = planned([region(low, 10, 20)], [captions([(0, 10), (20, 30)])])

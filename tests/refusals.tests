@@ -1,8 +1,9 @@
 // Checks that a refusal points at a real conflict.
 
-import overlays { Cue, MoveCosts, NoRoom, Overlay, Rect, Span, Timeline }
+import overlays { Cue, MoveCosts, NoRoom, Overlay, Rect, Timeline }
 import random
 import ./models { Way, model_ways, steps_of, try_every_hold }
+import ./stories { fixed, span }
 import ./worlds { World, cued_world, pinned_world, random_world, shared_pixels }
 
 test "a refusal names an earlier overlay that's really in the way then" {
@@ -90,37 +91,39 @@ test "a refusal names the blocker whose time starts first, and the first tick at
   }
 }
 
-fn fixed(x: Int, width: Int, end: Int) -> Overlay {
-  positions: List<Rect> = [Rect { x, y: 0, width, height: 1 }]
-  Overlay { name: "fixed", during: Span { start: 0, end }, positions }
-}
+fn strip(x: Int, width: Int) -> Rect { Rect { x, y: 0, width, height: 1 } }
+
+const left = strip(0, 10)
+const right = strip(10, 10)
 
 // Returns what's in the way of a still overlay that may fill 0 to 10, or 10 to 20.
 fn blocker_among(earlier: List<Overlay>) -> Int {
-  left = Rect { x: 0, y: 0, width: 10, height: 1 }
-  logo = Overlay { ..fixed(0, 10, 9), positions: [left, Rect { ..left, x: 10 }], is_still: true }
+  logo = Overlay { ..fixed("logo", left, 0, 9), positions: [left, right], is_still: true }
   costs = MoveCosts { mid_scene: 1, at_scene_change: 1 }
   _ = overlays.plan(Timeline {}, earlier + [logo], costs) catch refusal { return refusal.blocker }
   panic("it found room")
 }
 
 test "a tick counts the same, whichever overlay is in the way" {
-  expect blocker_among([fixed(0, 10, 5), fixed(10, 10, 4)]) == 1
-  expect blocker_among([fixed(0, 10, 4), fixed(10, 10, 5)]) == 0
+  expect blocker_among([fixed("strap", left, 0, 5), fixed("strap", right, 0, 4)]) == 1
+  expect blocker_among([fixed("strap", left, 0, 4), fixed("strap", right, 0, 5)]) == 0
 }
 
 test "a tick counts once, however many overlays are in the way" {
-  expect blocker_among([fixed(0, 10, 5), fixed(10, 5, 3), fixed(15, 5, 3)]) == 1
+  expect blocker_among([
+    fixed("strap", left, 0, 5),
+    fixed("strap", strip(10, 5), 0, 3),
+    fixed("strap", strip(15, 5), 0, 3),
+  ]) == 1
 }
 
 test "the blocker that's named needn't be the first to be listed, placed or met" {
-  early = Overlay { ..fixed(0, 10, 9), cues: [Cue { during: Span { start: 7, end: 9 } }] }
-  brief = Overlay { ..fixed(0, 10, 9), during: Span { start: 2, end: 3 }, priority: 1 }
+  early = Overlay { ..fixed("early", left, 0, 9), cues: [Cue { during: span(7, 9) }] }
+  brief = Overlay { ..fixed("brief", left, 2, 3), priority: 1 }
   costs = MoveCosts { mid_scene: 1, at_scene_change: 1 }
-  expect overlays.plan(Timeline {}, [brief, early, fixed(0, 10, 9)], costs) fails NoRoom {
-    overlay: 2,
-    blocker: 1,
-    at: 7,
-    ..,
-  }
+  expect overlays.plan(
+    Timeline {},
+    [brief, early, fixed("strap", left, 0, 9)],
+    costs,
+  ) fails NoRoom { overlay: 2, blocker: 1, at: 7, .. }
 }
