@@ -90,17 +90,25 @@ fn scaled(span: Span, scale: Int) -> Span {
   Span { start: span.start * scale, end: span.end * scale }
 }
 
+fn expect_best_of_all_paths(take world: World) {
+  // Anything longer has too many paths to try.
+  world.shown.retain(overlay => steps_of(overlay).size <= 7)
+  expect real_outcome(world, 1) == model_outcome(world, try_every_path)
+}
+
+fn expect_best_on_any_clock(world: World) {
+  expected = model_outcome(world, try_every_hold)
+  for scale in [1, 3, 1 << 50] { expect real_outcome(world, scale) == expected }
+}
+
 test "each track is the best of all the paths that there are" {
   var rng = random.new(each(0..1000))
-  world = random_world(edit rng, 7, 3)
-  expect real_outcome(world, 1) == model_outcome(world, try_every_path)
+  expect_best_of_all_paths(random_world(edit rng, 7, 3))
 }
 
 test "each track is the best on a longer timeline, however fine the clock is" {
   var rng = random.new(each(0..4000))
-  world = random_world(edit rng, 10 + rng.below(50), 5)
-  expected = model_outcome(world, try_every_hold)
-  for scale in [1, 3, 1 << 50] { expect real_outcome(world, scale) == expected }
+  expect_best_on_any_clock(random_world(edit rng, 10 + rng.below(50), 5))
 }
 
 test "the random worlds have refusals, and plenty of moves" {
@@ -132,18 +140,12 @@ test "hundreds of overlays take their turns by priority, however high or low tha
 
 test "with cues, each track is the best of all the paths that there are" {
   var rng = random.new(each(0..1000))
-  var world = cued_world(edit rng, 20, 3, 4)
-
-  // Anything longer has too many paths to try.
-  world.shown.retain(overlay => steps_of(overlay).size <= 7)
-  expect real_outcome(world, 1) == model_outcome(world, try_every_path)
+  expect_best_of_all_paths(cued_world(edit rng, 20, 3, 4))
 }
 
 test "with cues, each track is the best on a longer timeline, however fine the clock is" {
   var rng = random.new(each(0..3000))
-  world = cued_world(edit rng, 10 + rng.below(50), 5, 1 + rng.below(5))
-  expected = model_outcome(world, try_every_hold)
-  for scale in [1, 3, 1 << 50] { expect real_outcome(world, scale) == expected }
+  expect_best_on_any_clock(cued_world(edit rng, 10 + rng.below(50), 5, 1 + rng.below(5)))
 }
 
 test "the random cues are sometimes refused, and often move" {
@@ -165,16 +167,12 @@ test "the random cues are sometimes refused, and often move" {
 
 test "with pins, each track is the best of all the paths that keep them" {
   var rng = random.new(each(0..1000))
-  var world = pinned_world(edit rng, 20, 3, 4)
-  world.shown.retain(overlay => steps_of(overlay).size <= 7)
-  expect real_outcome(world, 1) == model_outcome(world, try_every_path)
+  expect_best_of_all_paths(pinned_world(edit rng, 20, 3, 4))
 }
 
 test "with pins, each track is the best on a longer timeline, however fine the clock is" {
   var rng = random.new(each(0..3000))
-  world = pinned_world(edit rng, 10 + rng.below(50), 5, 1 + rng.below(5))
-  expected = model_outcome(world, try_every_hold)
-  for scale in [1, 3, 1 << 50] { expect real_outcome(world, scale) == expected }
+  expect_best_on_any_clock(pinned_world(edit rng, 10 + rng.below(50), 5, 1 + rng.below(5)))
 }
 
 test "the random pins often change the plan, and are sometimes refused for each reason" {
