@@ -2,6 +2,7 @@
 
 import overlays { Cover, MoveCosts, Overlay, Rect, Region, Span, Timeline, Track }
 import random
+import ./stories { fixed, low, planned, region, span }
 import ./worlds { cued_world, random_world, shared_pixels }
 
 const ticks = 40
@@ -53,15 +54,26 @@ test "a plan reports all that it covers, and nothing else" {
 test "a region that's covered from two positions in turn is reported once" {
   left = Rect { x: 0, y: 0, width: 10, height: 10 }
   right = Rect { ..left, x: 10 }
-  regions = [
-    Region { rect: Rect { ..left, width: 20 }, during: Span { start: 2, end: 8 }, weight: 1 },
-    Region { rect: right, during: Span { start: 0, end: 5 } },
-    Region { rect: left, during: Span { start: 5, end: 10 } },
-  ]
-
-  logo = Overlay { name: "logo", during: Span { start: 0, end: 10 }, positions: [left, right] }
+  regions = [region(Rect { ..left, width: 20 }, 2, 8, 1), region(right, 0, 5), region(left, 5, 10)]
+  logo = Overlay { name: "logo", during: span(0, 10), positions: [left, right] }
   plan = overlays.plan(Timeline { regions }, [logo], MoveCosts { mid_scene: 9, at_scene_change: 1 })
   expect plan.tracks[0].placements.size == 2
-  expect plan.covers == [Cover { overlay: 0, region: 0, during: Span { start: 2, end: 8 } }]
-  expect plan.covered == [Span { start: 2, end: 8 }]
+  expect plan.covers == [Cover { overlay: 0, region: 0, during: span(2, 8) }]
+  expect plan.covered == [span(2, 8)]
+}
+
+test "two overlays that each hide some of a region each pay for their own share" {
+  half = fixed("half", Rect { ..low, width: 50 }, 0, 10)
+  quarter = fixed("quarter", Rect { ..low, x: 50, width: 25 }, 0, 10)
+  plan = planned([region(low, 5, 20, 10)], [half, quarter])
+  expect plan.tracks.map(track => track.cost) == [25, 15] and plan.covered == [span(5, 10)]
+  expect plan.covers == [0, 1].map(overlay => Cover { overlay, region: 0, during: span(5, 10) })
+}
+
+test "a position with no area covers nothing, and meets no other overlay" {
+  sliver = Rect { ..low, x: 50, width: 0 }
+  plan = planned([region(low, 0, 10)], [fixed("strap", low, 0, 10), fixed("sliver", sliver, 0, 10)])
+  expect plan.tracks.map(track => track.rect_at(0)) == [low, sliver]
+  expect plan.tracks.map(track => track.cost) == [1000, 0]
+  expect plan.covers == [Cover { overlay: 0, region: 0, during: span(0, 10) }]
 }

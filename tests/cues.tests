@@ -106,3 +106,10 @@ test "what's covered is joined across cues that touch, but not across a gap" {
   expect plan.covered == [span(0, 9), span(10, 20)]
   expect plan.covers == plan.covered.map(during => Cover { overlay: 0, region: 0, during })
 }
+
+test "an overlay that's in the way for one tick moves a whole cue" {
+  gapped = Overlay { ..captions([(0, 10), (10, 20), (40, 50)]), during: span(0, 50) }
+  plan = planned([region(high, 0, 50, 6)], [fixed("flash", low, 12, 13), gapped], [30])
+  expect path(plan.tracks[1]) == "0-10 low, 10-20 high, 40-50 low for 120"
+  expect plan.covered == [span(10, 20)]
+}

@@ -121,3 +121,18 @@ test "a pin is kept even if that means colliding at every tick that there is" {
   pinned = Overlay { ..captions([]), during, cues: [Cue { during, pin: 1 }] }
   expect planned([], [strap, pinned]) fails NoRoom { overlay: 1, blocker: 0, .. }
 }
+
+test "going between two equal positions is still a move" {
+  twice = Overlay { ..with_pins("low high"), during: span(0, 20), positions: [low, low] }
+  track = planned([], [twice]).tracks[0]
+  expect track.cost == 50
+    and track.placements == [
+      Placement { during: span(0, 10), rect: low, position: 0 },
+      Placement { during: span(10, 20), rect: low, position: 1 },
+    ]
+}
+
+test "a refusal points at the odd pin out" {
+  still = Overlay { ..with_pins("low high high high"), during: span(0, 40), is_still: true }
+  expect planned([], [still]) fails NoRoom { overlay: 0, blocker: 0, at: 0, .. }
+}

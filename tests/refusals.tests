@@ -3,7 +3,7 @@
 import overlays { Cue, MoveCosts, NoRoom, Overlay, Rect, Timeline }
 import random
 import ./models { Way, model_ways, steps_of, try_every_hold }
-import ./stories { fixed, span }
+import ./stories { fixed, low, planned, span }
 import ./worlds { World, cued_world, pinned_world, random_world, shared_pixels }
 
 test "a refusal names an earlier overlay that's really in the way then" {
@@ -126,4 +126,11 @@ test "the blocker that's named needn't be the first to be listed, placed or met"
     [brief, early, fixed("strap", left, 0, 9)],
     costs,
   ) fails NoRoom { overlay: 2, blocker: 1, at: 7, .. }
+}
+
+test "of two blockers whose times start together, the one that's listed first is named" {
+  late_cue = Overlay { ..fixed("late cue", low, 0, 30), cues: [Cue { during: span(20, 30) }] }
+  urgent = Overlay { ..fixed("urgent", low, 0, 10), priority: 1 }
+  shown = [late_cue, urgent, fixed("strap", low, 0, 30)]
+  expect planned([], shown) fails NoRoom { overlay: 2, blocker: 0, at: 20, .. }
 }
