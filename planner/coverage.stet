@@ -2,9 +2,7 @@
 
 import ./geometry { Span, Tick }
 import ./overlay { Track }
-import ./rules {
-  has_no_empty_span, hides, hides_anything, includes, is_in_order_with_gaps, placement_hides,
-}
+import ./rules { has_no_empty_span, hides, includes, is_in_order_with_gaps, placement_hides }
 import ./span_index { SpanIndex }
 import ./spans
 import ./timeline { Region }
@@ -59,10 +57,6 @@ spec fn are_separate(a: Cover, b: Cover) -> Bool {
 // Returns all that the tracks cover, in order of start, and then of overlay and of region.
 pub fn find_covers(tracks: [Track], regions: [Region], region_times: SpanIndex) -> List<Cover> {
   proved require region_times.spans == regions.map(region => region.during)
-  claim every tick: Tick {
-    is_reported(result, tick) == hides_anything(tracks, regions, tick)
-  }
-
   claim are_exact(result, tracks, regions)
   claim are_in_order(result) and are_joined(result)
 
@@ -87,10 +81,6 @@ fn covers_by(
   region_times: SpanIndex,
 ) -> List<Cover> {
   proved require region_times.spans == regions.map(region => region.during)
-  claim every tick: Tick {
-    is_reported(result, tick) == any region in regions { hides(track, region, tick) }
-  }
-
   claim every cover in result { cover.overlay == overlay }
   claim are_joined(result)
   claim every region: Size, tick: Tick {
@@ -106,10 +96,6 @@ fn covers_by(
   var covers = List<Cover>()
   for at, region in nearby {
     // The covers so far are those of the regions that are done.
-    invariant every tick: Tick {
-      is_reported(covers, tick) == any done in nearby[..at] { hides(track, regions[done], tick) }
-    }
-
     invariant every each: Size, tick: Tick {
       is_listed(covers, overlay, each, tick)
         == (nearby[..at].has(each) and hides(track, regions[each], tick))

@@ -2,7 +2,7 @@
 
 part proofs/cue_placing
 
-import ./cue_problem { CueProblem, is_chargeable, is_move, pin_penalty }
+import ./cue_problem { CueProblem, is_chargeable, pin_penalty }
 import ./cue_search { CueRoute }
 import ./geometry { Rect, Span, Tick }
 import ./moves { MovePrices }
@@ -11,7 +11,6 @@ import ./placing { Obstacle, is_blocked, time_blocked }
 import ./rules
 import ./score { Score }
 import ./span_index { SpanIndex }
-import ./tariff { max_rate }
 import ./timeline { Region, max_regions }
 import ./total { Total }
 

@@ -11,7 +11,7 @@ import ./score { Rate }
 import ./search
 import ./spans
 import ./tariff { Charge, Tariff, charged_at }
-import ./timeline { Region, max_regions, weight_changed_by }
+import ./timeline { Region, max_regions }
 import ./total { Total }
 
 // A placement of an earlier overlay, with that overlay's index.

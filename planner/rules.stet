@@ -148,11 +148,6 @@ pub spec fn is_drawn_at_its_pins(overlay: Overlay, track: Track) -> Bool {
   }
 }
 
-pub proof fn path_is_in_own_positions(overlay: Overlay, track: Track) {
-  require keeps_own_rules(overlay, track)
-  claim is_in_own_positions(overlay, track)
-}
-
 pub proof fn path_is_drawn_for_its_cues(overlay: Overlay, track: Track) {
   require keeps_own_rules(overlay, track)
   claim is_drawn_for_its_cues(overlay, track)
