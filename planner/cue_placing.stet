@@ -4,7 +4,7 @@ part proofs/cue_placing
 
 import ./cue_problem { CueProblem, is_chargeable, pin_penalty }
 import ./cue_search { CueRoute }
-import ./geometry { Rect, Span, Tick }
+import ./geometry { Rect, Span, Tick, are_in_sequence }
 import ./moves { MovePrices }
 import ./overlay { Cue, Overlay, Placement, Track }
 import ./placing { Obstacle, is_blocked, time_blocked }
@@ -108,7 +108,7 @@ fn place(overlay: Overlay, cue: Cue, position: Size) -> Placement {
 fn placements_in(overlay: Overlay, cues: [Cue], position: Size) -> List<Placement> {
   proved require has_cues(overlay, cues) and position < overlay.positions.size
   claim never panics
-  claim rules.shows_cues(overlay, cues, result) and are_in_order(result)
+  claim rules.shows_cues(overlay, cues, result) and are_in_sequence(result.map(each => each.during))
   claim every each in result {
     each.position == position and lies_in(each.rect, overlay.positions[position])
   }
@@ -189,7 +189,8 @@ fn totals_in(
 
 // Returns what each placement pays for what it covers. They're all inside `bounds`.
 fn covering_costs(placements: [Placement], bounds: Rect, regions: [Region]) -> List<i128> {
-  proved require regions.size <= max_regions and are_in_order(placements)
+  proved require regions.size <= max_regions
+    and are_in_sequence(placements.map(each => each.during))
   proved require every each in placements { lies_in(each.rect, bounds) }
   claim never panics
   claim result.size == placements.size and every i in 0..placements.size {
@@ -222,7 +223,8 @@ fn covering_costs(placements: [Placement], bounds: Rect, regions: [Region]) -> L
 }
 
 fn charge_for(region: Region, placements: [Placement], edit costs: List<i128>) {
-  proved require are_in_order(placements) and costs.size == placements.size
+  proved require are_in_sequence(placements.map(each => each.during))
+    and costs.size == placements.size
   proved require every cost in costs { 0 <= cost <= 1 << 124 }
   claim never panics
   claim costs.size == placements.size and every i in 0..costs.size {

@@ -126,14 +126,7 @@ pub fn Track.placements_during(self, span: Span) -> [Placement] {
     if placement.during.overlaps(span) { result.has(placement) }
   }
 
-  proof placements_are_in_order(self)
+  prove are_in_sequence(@placements.map(each => each.during))
   later = @placements[@placements.partition_point(each => each.during.end <= span.start)..]
   later[..later.partition_point(each => each.during.start < span.end)]
-}
-
-proof fn placements_are_in_order(track: Track) {
-  spec all = track.placements
-  claim every j in 0..all.size {
-    every i in 0..j { all[i].during.end <= all[j].during.start }
-  }
 }

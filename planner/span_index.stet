@@ -44,7 +44,7 @@ pub fn SpanIndex.new(take spans: List<Span>) -> SpanIndex {
 // Returns the members of a group for each power of two, though most are empty.
 fn group_by_length(spans: [Span]) -> List<List<Size>> {
   claim never panics
-  claim every members in result { are_in_order(members, spans) }
+  claim every members in result { are_sorted_by_start(members, spans) }
   claim every index in 0..spans.size {
     any members in result { members.has(index) }
   }
@@ -59,7 +59,7 @@ fn group_by_length(spans: [Span]) -> List<List<Size>> {
   var by_length = List.filled(64, List<Size>())
   for at, index in order {
     invariant by_length.size == 64
-    invariant every members in by_length { are_in_order(members, spans) }
+    invariant every members in by_length { are_sorted_by_start(members, spans) }
     invariant at == order.size or every members in by_length {
       every each in members { spans[each].start <= spans[order[at]].start }
     }

@@ -6,12 +6,6 @@ spec fn has_cues(overlay: Overlay, cues: [Cue]) -> Bool {
   overlay.cues is some(own) and own == cues
 }
 
-spec fn are_in_order(placements: [Placement]) -> Bool {
-  every j in 0..placements.size {
-    every i in 0..j { placements[i].during.end <= placements[j].during.start }
-  }
-}
-
 // A precondition can't call `Rect.is_inside`, since an importer's proofs don't know that it
 // returns.
 spec fn lies_in(inner: Rect, outer: Rect) -> Bool {
@@ -138,13 +132,6 @@ spec fn owed(region: Region, rect: Rect, during: Span) -> Int {
   region.hidden_weight(rect) * time_shared(region.during, during)
 }
 
-proof fn cues_are_in_order(overlay: Overlay, cues: [Cue]) {
-  require has_cues(overlay, cues)
-  claim every j in 0..cues.size {
-    every i in 0..j { cues[i].during.end <= cues[j].during.start }
-  }
-}
-
 proof fn regions_add_up(regions: [Region], rect: Rect, during: Span) {
   claim regions.sum(region => owed(region, rect, during))
     == rules.covering(regions, rect, during.start, during.end)
@@ -240,7 +227,7 @@ proof fn paths_agree(
   claim problem.is_path(positions) == rules.keeps_own_rules(overlay, track)
 
   all = track.placements
-  cues_are_in_order(overlay, cues)
+  prove are_in_sequence(cues.map(cue => cue.during))
   if overlay.is_still {
     never_moving_is_still(all)
   } else {

@@ -3,10 +3,10 @@
 part of span_index
 
 spec fn is_sound(group: Group, spans: [Span]) -> Bool {
-  are_in_order(group.members, spans) and are_runs_of(group.runs, group.members, spans)
+  are_sorted_by_start(group.members, spans) and are_runs_of(group.runs, group.members, spans)
 }
 
-spec fn are_in_order(members: [Size], spans: [Span]) -> Bool {
+spec fn are_sorted_by_start(members: [Size], spans: [Span]) -> Bool {
   (every index in members { index < spans.size }) and every j in 0..members.size {
     every i in 0..j { spans[members[i]].start <= spans[members[j]].start }
   }
