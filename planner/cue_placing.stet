@@ -6,8 +6,9 @@ import ./cue_problem { CueProblem, is_chargeable, pin_penalty }
 import ./cue_search { CueRoute }
 import ./geometry { Rect, Span, Tick, are_in_sequence }
 import ./moves { MovePrices }
+import ./obstacle { Obstacle, blocked_spans, is_blocked, time_blocked }
 import ./overlay { Cue, Overlay, Placement, Track }
-import ./placing { Obstacle, is_blocked, time_blocked }
+import ./ranking
 import ./rules
 import ./score { Score }
 import ./span_index { SpanIndex }
@@ -20,7 +21,7 @@ pub data BrokenPin { at: Tick }
 
 // Returns the cheapest track that keeps the pins and avoids the obstacles. If none avoids them, it
 // returns one that overlaps them for the least time. `cues` are the overlay's own.
-pub fn best_track(
+pub fn best_cue_track(
   overlay: Overlay,
   cues: [Cue],
   regions: [Region],
@@ -29,7 +30,7 @@ pub fn best_track(
 ) -> Track fails BrokenPin {
   proved require regions.size <= max_regions and has_cues(overlay, cues)
   claim never panics
-  claim if succeeds { placing.is_best(overlay, result, regions, obstacles, prices) }
+  claim if succeeds { ranking.is_best(overlay, result, regions, obstacles, prices) }
   claim if fails BrokenPin(broken) { rules.is_overpinned(overlay, broken.at) }
 
   if cues.is_empty() { return Track { placements: [], cost: 0 } }
@@ -245,7 +246,7 @@ fn ticks_blocked(placement: Placement, obstacles: [Obstacle]) -> Int {
   claim result
     == time_blocked(obstacles, placement.rect, placement.during.start, placement.during.end)
 
-  blocked = placing.blocked_spans(placement.rect, obstacles)
+  blocked = blocked_spans(placement.rect, obstacles)
   proof spans_add_up(blocked, obstacles, placement.rect, placement.during)
   Int(blocked.sum(span => i128(shared_ticks(span, placement.during))))
 }

@@ -1,8 +1,8 @@
 // The placements that have been made so far, which later overlays have to stay clear of.
 
 import ./geometry { Rect, Span, are_in_sequence, overlaps_any }
+import ./obstacle { Obstacle }
 import ./overlay { Placement, Track }
-import ./placing { Obstacle }
 import ./span_index { SpanIndex }
 
 // An index can't be added to, so there are several. Each layer has less than half as many obstacles

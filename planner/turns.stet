@@ -2,11 +2,13 @@
 
 part proofs/turns
 
-import ./cue_placing { BrokenPin }
+import ./cue_placing { BrokenPin, best_cue_track }
 import ./geometry { Rect, Span, Tick, are_in_sequence }
 import ./moves { MoveCosts, MovePrices }
+import ./obstacle { Collision, Obstacle, find_collisions, is_blocked, runs_into, time_blocked }
 import ./overlay { Overlay, Placement, Track }
-import ./placing { Collision, Obstacle }
+import ./plain_placing { best_plain_track }
+import ./ranking
 import ./rules { Job, goes_before }
 import ./screen { Screen, is_near }
 import ./span_index { SpanIndex }
@@ -100,7 +102,7 @@ pub fn place_all(
       fail NoRoom { overlay: index, name, blocker: index, blocker_name: name, at }
     }
 
-    if collision_to_report(placing.find_collisions(track, obstacles), overlays) is some(collision) {
+    if collision_to_report(find_collisions(track, obstacles), overlays) is some(collision) {
       proof refusal_is_right(job, tracks, index, regions, obstacles, prices, track, collision)
       proof own_place_is_room(job, tracks, index)
       fail NoRoom {
@@ -134,11 +136,11 @@ fn best_track(
 ) -> Track fails BrokenPin {
   proved require regions.size <= max_regions
   claim never panics
-  claim if succeeds { placing.is_best(overlay, result, regions, obstacles, prices) }
+  claim if succeeds { ranking.is_best(overlay, result, regions, obstacles, prices) }
   claim if fails BrokenPin(broken) { rules.is_overpinned(overlay, broken.at) }
 
-  cues = overlay.cues else return placing.best_track(overlay, regions, obstacles, prices)
-  cue_placing.best_track(overlay, cues, regions, obstacles, prices)
+  cues = overlay.cues else return best_plain_track(overlay, regions, obstacles, prices)
+  best_cue_track(overlay, cues, regions, obstacles, prices)
 }
 
 // Picks the overlay whose time starts first, and then the first tick at which it's in the way.

@@ -2,6 +2,9 @@
 
 part of cue_placing
 
+import ../obstacle
+import ../ranking
+
 spec fn has_cues(overlay: Overlay, cues: [Cue]) -> Bool {
   overlay.cues is some(own) and own == cues
 }
@@ -255,7 +258,7 @@ proof fn scores_agree(
   require has_scores_of(problem, overlay, cues, regions, obstacles),
     takes(overlay, cues, placements, positions)
   claim problem.score_of(positions)
-    == placing.score_of(overlay, placements, regions, obstacles, prices)
+    == ranking.score_of(overlay, placements, regions, obstacles, prices)
       .plus(penalty_for(rules.pins_broken(overlay, placements)))
 
   prove every at in 0..cues.size {
@@ -335,8 +338,8 @@ spec fn ranks_no_worse(
 ) -> Bool {
   rules.pins_broken(overlay, track.placements) <= rules.pins_broken(overlay, rival.placements)
     and if rules.keeps_pins(overlay, rival) {
-      placing.score_of(overlay, track.placements, regions, obstacles, prices)
-        .is_at_most(placing.score_of(overlay, rival.placements, regions, obstacles, prices))
+      ranking.score_of(overlay, track.placements, regions, obstacles, prices)
+        .is_at_most(ranking.score_of(overlay, rival.placements, regions, obstacles, prices))
     } else {
       true
     }
@@ -350,8 +353,8 @@ proof fn pins_come_first(
   obstacles: [Obstacle],
   prices: MovePrices,
 ) {
-  spec score = placing.score_of(overlay, track.placements, regions, obstacles, prices)
-  spec other = placing.score_of(overlay, rival.placements, regions, obstacles, prices)
+  spec score = ranking.score_of(overlay, track.placements, regions, obstacles, prices)
+  spec other = ranking.score_of(overlay, rival.placements, regions, obstacles, prices)
 
   require track.placements.size > 0, rival.placements.size > 0
   require score.plus(penalty_for(rules.pins_broken(overlay, track.placements)))
@@ -384,7 +387,7 @@ proof fn best_route_is_best_track(
   require takes(overlay, cues, track.placements, route.positions), track.cost == route.score.cost
   claim rules.breaks_fewest_pins(overlay, track)
   claim if rules.keeps_pins(overlay, track) {
-    placing.is_best(overlay, track, regions, obstacles, prices)
+    ranking.is_best(overlay, track, regions, obstacles, prices)
   }
 
   scores_agree(

@@ -2,6 +2,9 @@
 
 part of turns
 
+import ../obstacle
+import ../ranking
+
 spec fn is_in_turn(overlays: [Overlay], order: [Size]) -> Bool {
   every j in 0..order.size {
     every i in 0..j { goes_before(overlays, order[i], order[j]) }
@@ -168,13 +171,12 @@ proof fn cue_costs_agree(
 }
 
 proof fn missing_all_takes_no_time(placements: [Placement], obstacles: [Obstacle]) {
-  spec time = placements.sum(
-    each => placing.time_blocked(obstacles, each.rect, each.during.start, each.during.end)
-  )
+  spec time =
+    placements.sum(each => time_blocked(obstacles, each.rect, each.during.start, each.during.end))
   claim time >= 0 and (time == 0) == misses_all(placements, obstacles)
 
   prove every each in placements {
-    (placing.time_blocked(obstacles, each.rect, each.during.start, each.during.end) == 0)
+    (time_blocked(obstacles, each.rect, each.during.start, each.during.end) == 0)
       == every obstacle in obstacles { not rules.collide(each, obstacle.placement) }
   } by {
     placement_misses_all(each, obstacles)
@@ -183,13 +185,13 @@ proof fn missing_all_takes_no_time(placements: [Placement], obstacles: [Obstacle
 
 proof fn placement_misses_all(placement: Placement, obstacles: [Obstacle]) {
   spec (start, end) = (placement.during.start, placement.during.end)
-  claim (placing.time_blocked(obstacles, placement.rect, start, end) == 0)
+  claim (time_blocked(obstacles, placement.rect, start, end) == 0)
     == every obstacle in obstacles { not rules.collide(placement, obstacle.placement) }
 
   if obstacles.first_where(each => rules.collide(placement, each.placement)) is some(hit) {
     tick = max(start, hit.placement.during.start)
     prove range_list(start, end)[tick - start] == tick
-      and placing.is_blocked(obstacles, placement.rect, tick)
+      and is_blocked(obstacles, placement.rect, tick)
   }
 }
 
@@ -236,7 +238,7 @@ proof fn track_is_cheapest(
   spec overlay = job.overlays[index]
 
   require is_view_of(job, overlay, regions, prices), misses_all(track.placements, obstacles)
-  require placing.is_best(overlay, track, regions, obstacles, prices)
+  require ranking.is_best(overlay, track, regions, obstacles, prices)
 
   claim job.is_cheapest(tracks.with_item_at(index, track), index)
 
@@ -279,12 +281,12 @@ proof fn collision_times_agree(
   require are_obstacles_of(job, tracks, index, obstacles), rules.is_path(job.overlays[index], path)
   require has_turn(job, tracks, index)
   claim job.time_colliding(tracks, index, path) == path.placements.sum(
-    each => placing.time_blocked(obstacles, each.rect, each.during.start, each.during.end)
+    each => time_blocked(obstacles, each.rect, each.during.start, each.during.end)
   )
 
   prove every each in path.placements {
     every tick in each.during.start..each.during.end {
-      job.is_taken(tracks, index, each.rect, tick) == placing.is_blocked(obstacles, each.rect, tick)
+      job.is_taken(tracks, index, each.rect, tick) == is_blocked(obstacles, each.rect, tick)
     }
   }
 }
@@ -303,10 +305,10 @@ proof fn refusal_is_right(
 
   spec overlay = job.overlays[index]
 
-  require placing.is_best(overlay, track, regions, obstacles, prices),
+  require ranking.is_best(overlay, track, regions, obstacles, prices),
     not misses_all(track.placements, obstacles)
   require any each in obstacles {
-    each.overlay == collision.overlay and placing.runs_into(track, each.placement, collision.at)
+    each.overlay == collision.overlay and runs_into(track, each.placement, collision.at)
   }
 
   claim job.has_no_room(tracks, index)

@@ -5,7 +5,7 @@
 // those holds don't overlap, so each region adds to that only once as it begins and once as it
 // ends.
 
-part of search
+part of plain_search
 
 // It's no more than a path could score by this tick.
 spec fn is_possible(score: Total, tick: Int) -> Bool {

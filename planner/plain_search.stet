@@ -1,4 +1,4 @@
-// Finds the best path for one overlay.
+// Finds the best path for an overlay without cues, which can move at any tick.
 //
 // Call a path up to some tick *complete* if its last hold has lasted long enough to end there. Tick
 // by tick, the best complete path that ends in a given position is the better of two:
@@ -9,10 +9,10 @@
 // in between, each of those scores is a straight line. So the search works with the lines, and
 // jumps to the next tick at which a rate changes or two lines cross. Its answer is the same.
 
-part proofs/search, proofs/overflow
+part proofs/plain_search, proofs/plain_overflow
 
 import ./geometry { Span, Tick, first_tick, last_tick }
-import ./problem { Hold, Problem }
+import ./plain_problem { Hold, Problem }
 import ./score { Line, Score, base_is_small, is_near }
 import ./tariff { Meter, Tariff, max_rate }
 import ./timeline { weight_changed_by }

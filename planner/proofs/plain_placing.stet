@@ -1,6 +1,9 @@
 // Why the search's score for a path is the one that the rules give it.
 
-part of placing
+part of plain_placing
+
+import ../obstacle
+import ../ranking
 
 spec fn is_tariff_of(tariff: Tariff, rect: Rect, regions: [Region], obstacles: [Obstacle]) -> Bool {
   every tick: Tick {
@@ -62,7 +65,8 @@ proof fn scores_agree(
       and overlay.positions.get(holds[i].position) == placements[i].rect
   }
 
-  claim problem.score_of(holds) == score_of(overlay, placements, regions, obstacles, problem.prices)
+  claim problem.score_of(holds)
+    == ranking.score_of(overlay, placements, regions, obstacles, problem.prices)
   decreases holds.size
 
   if holds.size > 0 {
@@ -89,7 +93,7 @@ proof fn no_rival_beats_best(
 ) {
   require is_problem_of(problem, overlay, regions, obstacles), rules.is_path(overlay, rival)
   claim problem.best(problem.during.end)
-    .is_at_most(score_of(overlay, rival.placements, regions, obstacles, problem.prices))
+    .is_at_most(ranking.score_of(overlay, rival.placements, regions, obstacles, problem.prices))
 
   holds = rival.placements.map(each => Hold { position: each.position, during: each.during })
   no_path_beats_best(problem, problem.during.end, holds)

@@ -1,4 +1,5 @@
-// What the search has to find, and how it could be found one tick at a time.
+// What the search has to find for an overlay without cues, and how it could be found one tick at a
+// time.
 
 import ./geometry { Span, Tick }
 import ./moves { MovePrices }
@@ -77,7 +78,7 @@ pub spec fn Problem.total_before(self, position: Int, tick: Int) -> Total {
 // The first tick that a hold can end on.
 pub spec fn Problem.first_end(self) -> Int { @during.start + @min_hold }
 
-// The best score of any path until `end`. This and the next three are the plain form of the search.
+// The best score of any path until `end`. This and the next three are the slow form of the search.
 pub spec fn Problem.best(self, end: Int) -> Total {
   decreases (max(end - @during.start, 0), 3, 0)
 

@@ -4,7 +4,7 @@
 // finds. So each part of a step only claims to be right for as long as the score for arriving has
 // been, and `step_is_right` shows that this is the whole step.
 
-part of search
+part of plain_search
 
 spec fn Step.is_within(self, problem: Problem) -> Bool {
   problem.first_end() <= @now < @until <= problem.during.end + 1
