@@ -6,7 +6,7 @@ import ./geometry { Rect, Span, Tick }
 import ./moves { MovePrices }
 import ./obstacle { Obstacle, blocked_spans, is_blocked, time_blocked }
 import ./overlay { Overlay, Placement, Track }
-import ./plain_problem { Hold, Problem, follows, no_path_beats_best }
+import ./plain_problem { PlainProblem, Stay, follows, no_path_beats_best }
 import ./plain_search
 import ./ranking
 import ./rules
@@ -30,7 +30,7 @@ pub fn best_plain_track(
   if overlay.during.length() == 0 { return Track { placements: [], cost: 0 } }
 
   tariffs = overlay.positions.map(rect => tariff_at(rect, regions, obstacles))
-  problem = Problem {
+  problem = PlainProblem {
     during: overlay.during,
     min_hold: overlay.shortest_hold(),
     tariffs,
@@ -43,13 +43,13 @@ pub fn best_plain_track(
   }
 
   route = plain_search.best_route(problem)
-  placements = route.holds.map(hold => Placement {
-    during: hold.during,
-    rect: overlay.positions[hold.position],
-    position: hold.position,
+  placements = route.stays.map(stay => Placement {
+    during: stay.during,
+    rect: overlay.positions[stay.position],
+    position: stay.position,
   })
 
-  proof scores_agree(problem, overlay, regions, obstacles, route.holds, placements)
+  proof scores_agree(problem, overlay, regions, obstacles, route.stays, placements)
   prove every rival: Track {
     if rules.is_path(overlay, rival) {
       route.score.exact()

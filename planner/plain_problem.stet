@@ -8,7 +8,7 @@ import ./timeline { Region, max_regions, weight_changed_by }
 import ./total { Total, lower }
 
 // There's a tariff for each position. `regions` are what they charge for.
-pub data Problem {
+pub data PlainProblem {
   during: Span,
   min_hold: Int,
   tariffs: [Tariff],
@@ -18,7 +18,7 @@ pub data Problem {
 
 // No rate changes by more than the weight of the regions that come and go. That keeps the search
 // from overflowing.
-pub spec fn Problem.is_steady(self) -> Bool {
+pub spec fn PlainProblem.is_steady(self) -> Bool {
   @regions.size <= max_regions and every tariff in @tariffs { follows(tariff, @regions) }
 }
 
@@ -34,59 +34,59 @@ pub spec fn follows(tariff: Tariff, regions: [Region]) -> Bool {
     }
 }
 
-// A stay in one position, which is an index into the overlay's list.
-pub data Hold { position: Size, during: Span }
+// An unbroken time in one position, which is an index into the overlay's list.
+pub data Stay { position: Size, during: Span }
 
-// The holds follow each other from the start until `end`, and none is too short.
-pub spec fn Problem.is_path_to(self, end: Int, holds: [Hold]) -> Bool {
-  holds.size > 0
-    and holds[0].during.start == @during.start
-    and holds[holds.size - 1].during.end == end
-    and (every i in 1..holds.size { holds[i - 1].during.end == holds[i].during.start })
-    and every hold in holds { @allows(hold) }
+// The stays follow each other from the start until `end`, and none is too short.
+pub spec fn PlainProblem.is_path_to(self, end: Int, stays: [Stay]) -> Bool {
+  stays.size > 0
+    and stays[0].during.start == @during.start
+    and stays[stays.size - 1].during.end == end
+    and (every i in 1..stays.size { stays[i - 1].during.end == stays[i].during.start })
+    and every stay in stays { @allows(stay) }
 }
 
-pub spec fn Problem.allows(self, hold: Hold) -> Bool {
-  hold.position < @tariffs.size
-    and @during.start <= hold.during.start <= hold.during.end - @min_hold
-    and hold.during.end <= @during.end
+pub spec fn PlainProblem.allows(self, stay: Stay) -> Bool {
+  stay.position < @tariffs.size
+    and @during.start <= stay.during.start <= stay.during.end - @min_hold
+    and stay.during.end <= @during.end
 }
 
-pub spec fn Problem.score_of(self, holds: [Hold]) -> Total {
+pub spec fn PlainProblem.score_of(self, stays: [Stay]) -> Total {
   Total {
-    collisions: holds.sum(hold => @hold_score(hold).collisions),
-    cost: holds.sum(hold => @hold_score(hold).cost),
-    moves: holds.sum(hold => @hold_score(hold).moves),
+    collisions: stays.sum(stay => @stay_score(stay).collisions),
+    cost: stays.sum(stay => @stay_score(stay).cost),
+    moves: stays.sum(stay => @stay_score(stay).moves),
   }
 }
 
-// What a hold adds to a path, including the move that begins it.
-pub spec fn Problem.hold_score(self, hold: Hold) -> Total {
-  Span { start, end } = hold.during
-  charged = @total_before(hold.position, end).minus(@total_before(hold.position, start))
+// What a stay adds to a path, including the move that begins it.
+pub spec fn PlainProblem.stay_score(self, stay: Stay) -> Total {
+  Span { start, end } = stay.during
+  charged = @total_before(stay.position, end).minus(@total_before(stay.position, start))
   if start == @during.start { charged } else { charged.plus(@move_at(start)) }
 }
 
-pub spec fn Problem.move_at(self, tick: Int) -> Total {
+pub spec fn PlainProblem.move_at(self, tick: Int) -> Total {
   Total { cost: @prices.cost_at(tick), moves: 1 }
 }
 
-pub spec fn Problem.total_before(self, position: Int, tick: Int) -> Total {
+pub spec fn PlainProblem.total_before(self, position: Int, tick: Int) -> Total {
   if 0 <= position < @tariffs.size { @tariffs[position].total_before(tick) } else { Total {} }
 }
 
-// The first tick that a hold can end on.
-pub spec fn Problem.first_end(self) -> Int { @during.start + @min_hold }
+// The first tick that a stay can end on.
+pub spec fn PlainProblem.first_end(self) -> Int { @during.start + @min_hold }
 
 // The best score of any path until `end`. This and the next three are the slow form of the search.
-pub spec fn Problem.best(self, end: Int) -> Total {
+pub spec fn PlainProblem.best(self, end: Int) -> Total {
   decreases (max(end - @during.start, 0), 3, 0)
 
   @best_among(@tariffs.size, end)
 }
 
 // The same, of the paths that end in one of the first `count` positions.
-pub spec fn Problem.best_among(self, count: Int, end: Int) -> Total {
+pub spec fn PlainProblem.best_among(self, count: Int, end: Int) -> Total {
   decreases (max(end - @during.start, 0), 2, max(count, 0))
 
   last = @offset(count - 1, end).plus(@total_before(count - 1, end))
@@ -94,7 +94,7 @@ pub spec fn Problem.best_among(self, count: Int, end: Int) -> Total {
 }
 
 // How much more than its tariff's total the best path scores, of those that end in this position.
-pub spec fn Problem.offset(self, position: Int, end: Int) -> Total {
+pub spec fn PlainProblem.offset(self, position: Int, end: Int) -> Total {
   decreases (max(end - @during.start, 0), 1, 0)
 
   start = end - @min_hold
@@ -106,48 +106,48 @@ pub spec fn Problem.offset(self, position: Int, end: Int) -> Total {
 }
 
 // The best score for moving at this tick.
-pub spec fn Problem.arrival(self, tick: Int) -> Total {
+pub spec fn PlainProblem.arrival(self, tick: Int) -> Total {
   decreases (max(tick - @during.start, 0), 4, 0)
 
   @best(tick).plus(@move_at(tick))
 }
 
 // The best score of the paths that end in this position.
-pub spec fn Problem.best_in(self, position: Int, end: Int) -> Total {
+pub spec fn PlainProblem.best_in(self, position: Int, end: Int) -> Total {
   @offset(position, end).plus(@total_before(position, end))
 }
 
-// A hold can start with the overlay, or else once another could have ended.
-pub spec fn Problem.can_hold(self, start: Int, end: Int) -> Bool {
+// A stay can start with the overlay, or else once another could have ended.
+pub spec fn PlainProblem.can_stay(self, start: Int, end: Int) -> Bool {
   (start == @during.start or start >= @first_end()) and start <= end - @min_hold
 }
 
-// The offset of the best path whose last hold has this position and this start.
-pub spec fn Problem.offset_since(self, position: Int, start: Int) -> Total {
+// The offset of the best path whose last stay has this position and this start.
+pub spec fn PlainProblem.offset_since(self, position: Int, start: Int) -> Total {
   before = if start == @during.start { Total {} } else { @arrival(start) }
   before.minus(@total_before(position, start))
 }
 
-pub proof fn no_path_beats_best(problem: Problem, end: Int, holds: [Hold]) {
-  require problem.is_path_to(end, holds)
-  claim end >= problem.first_end() and problem.best(end).is_at_most(problem.score_of(holds))
-  decreases holds.size
+pub proof fn no_path_beats_best(problem: PlainProblem, end: Int, stays: [Stay]) {
+  require problem.is_path_to(end, stays)
+  claim end >= problem.first_end() and problem.best(end).is_at_most(problem.score_of(stays))
+  decreases stays.size
 
-  (earlier, last) = (holds[..holds.size - 1], holds[holds.size - 1])
+  (earlier, last) = (stays[..stays.size - 1], stays[stays.size - 1])
   if earlier.size > 0 { no_path_beats_best(problem, last.during.start, earlier) }
   no_start_beats_offset(problem, last.position, last.during.start, end)
   no_position_beats_best(problem, last.position, problem.tariffs.size, end)
 }
 
-proof fn no_start_beats_offset(problem: Problem, position: Int, start: Int, end: Int) {
-  require problem.can_hold(start, end)
+proof fn no_start_beats_offset(problem: PlainProblem, position: Int, start: Int, end: Int) {
+  require problem.can_stay(start, end)
   claim problem.offset(position, end).is_at_most(problem.offset_since(position, start))
   decreases end - start
 
-  if problem.can_hold(start, end - 1) { no_start_beats_offset(problem, position, start, end - 1) }
+  if problem.can_stay(start, end - 1) { no_start_beats_offset(problem, position, start, end - 1) }
 }
 
-proof fn no_position_beats_best(problem: Problem, position: Int, count: Int, end: Int) {
+proof fn no_position_beats_best(problem: PlainProblem, position: Int, count: Int, end: Int) {
   require 0 <= position < count
   claim problem.best_among(count, end).is_at_most(problem.best_in(position, end))
   decreases count

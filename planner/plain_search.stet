@@ -1,9 +1,9 @@
 // Finds the best path for an overlay without cues, which can move at any tick.
 //
-// Call a path up to some tick *complete* if its last hold has lasted long enough to end there. Tick
+// Call a path up to some tick *complete* if its last stay has lasted long enough to end there. Tick
 // by tick, the best complete path that ends in a given position is the better of two:
 // - the one from the tick before, kept for one more tick
-// - the best complete path of `min_hold` ticks ago, followed by a move and a fresh hold.
+// - the best complete path of `min_hold` ticks ago, followed by a move and a fresh stay.
 //
 // Taking every tick in turn would be slow on a fine clock. But rates only change now and then, and
 // in between, each of those scores is a straight line. So the search works with the lines, and
@@ -12,15 +12,15 @@
 part proofs/plain_search, proofs/plain_overflow
 
 import ./geometry { Span, Tick, first_tick, last_tick }
-import ./plain_problem { Hold, Problem }
+import ./plain_problem { PlainProblem, Stay }
 import ./score { Line, Score, base_is_small, is_near }
 import ./tariff { Meter, Tariff, max_rate }
 import ./timeline { weight_changed_by }
 import ./total { Total, max_int }
 
-pub data Route { holds: List<Hold>, score: Score }
+pub data PlainRoute { stays: List<Stay>, score: Score }
 
-// When a path's last hold began: at a set tick, or `min_hold` before whichever tick the path ends
+// When a path's last stay began: at a set tick, or `min_hold` before whichever tick the path ends
 // on.
 type Start = at(Int) | latest
 
@@ -47,17 +47,17 @@ fn Step.stop_at_crossing(edit self, a: Line, b: Line) {
 // What the search knows about the paths that end in one position.
 type Candidate {
   position: Size,
-  // These read the position's tariff at the two ends of a fresh hold.
+  // These read the position's tariff at the two ends of a fresh stay.
   at_end: Meter,
   at_start: Meter,
-  // The best hold to keep began at `since`. Its path scores `offset` more than the tariff's total.
+  // The best stay to keep began at `since`. Its path scores `offset` more than the tariff's total.
   since: Int,
   offset: Score,
-  // The offsets of the last step's fresh holds, if each of those was the best so far.
+  // The offsets of the last step's fresh stays, if each of those was the best so far.
   improving: Line?,
 }
 
-fn Candidate.new(problem: Problem, position: Size) -> Candidate {
+fn Candidate.new(problem: PlainProblem, position: Size) -> Candidate {
   require position < problem.tariffs.size
   claim never panics
   claim result.position == position and result.can_read(problem, problem.first_end())
@@ -71,8 +71,8 @@ fn Candidate.new(problem: Problem, position: Size) -> Candidate {
 }
 
 // Returns the best paths that end in this position during the step. `arrival` is the score for
-// moving here, by the tick of the move, or none if a fresh hold would begin too soon for a move.
-fn Candidate.advance(edit self, problem: Problem, arrival: Line?, edit step: Step) -> Best {
+// moving here, by the tick of the move, or none if a fresh stay would begin too soon for a move.
+fn Candidate.advance(edit self, problem: PlainProblem, arrival: Line?, edit step: Step) -> Best {
   proved require step.is_within(problem) and @can_read(problem, step.now)
   proved require @is_right_at(problem, step.now - 1)
   proved require problem.is_steady() and can_arrive(problem, arrival, step.now)
@@ -104,7 +104,7 @@ fn Candidate.advance(edit self, problem: Problem, arrival: Line?, edit step: Ste
     offsets = @fresh_offsets(problem, moved, edit step)
     proof base_is_small(offsets, now)
 
-    // The fresh hold wins a tie, so that an overlay doesn't move before it has to.
+    // The fresh stay wins a tie, so that an overlay doesn't move before it has to.
     if offsets.at(now) > @offset {
       step.stop_at_crossing(offsets, Line { base: @offset })
       prove every end in now..step.until {
@@ -112,7 +112,7 @@ fn Candidate.advance(edit self, problem: Problem, arrival: Line?, edit step: Ste
           problem.offset(@position, end) == @offset.exact()
         }
       } by {
-        old_hold_stays(problem, @position, offsets, now, end)
+        old_stay_wins(problem, @position, offsets, now, end)
       }
     } else if offsets.rate.is_rising() {
       (@since, @offset) = (now - min_hold, offsets.at(now))
@@ -121,7 +121,7 @@ fn Candidate.advance(edit self, problem: Problem, arrival: Line?, edit step: Ste
           problem.offset(@position, end) == @offset.exact()
         }
       } by {
-        first_fresh_hold_stays(problem, @position, offsets, now, end)
+        first_fresh_stay_wins(problem, @position, offsets, now, end)
       }
     } else {
       @improving = offsets
@@ -131,7 +131,7 @@ fn Candidate.advance(edit self, problem: Problem, arrival: Line?, edit step: Ste
         }
       } by {
         // The offsets don't rise, so each is at most the one before it.
-        each_fresh_hold_wins(problem, @position, offsets, now, end)
+        each_fresh_stay_wins(problem, @position, offsets, now, end)
       }
 
       return Best { score: @at_end.total.plus(offsets), position: @position, start: :latest }
@@ -141,8 +141,8 @@ fn Candidate.advance(edit self, problem: Problem, arrival: Line?, edit step: Ste
   Best { score: @at_end.total.raised(@offset), position: @position, start: :at(@since) }
 }
 
-// Returns the offsets of the step's fresh holds, by the tick that each ends on.
-fn Candidate.fresh_offsets(edit self, problem: Problem, moved: Line, edit step: Step) -> Line {
+// Returns the offsets of the step's fresh stays, by the tick that each ends on.
+fn Candidate.fresh_offsets(edit self, problem: PlainProblem, moved: Line, edit step: Step) -> Line {
   proved require step.is_within(problem) and @can_read(problem, step.now)
   proved require problem.is_steady() and can_arrive(problem, moved, step.now)
   claim never panics
@@ -163,28 +163,28 @@ fn Candidate.fresh_offsets(edit self, problem: Problem, moved: Line, edit step: 
 }
 
 // Returns the path with the lowest score. Of paths that tie, it prefers the first position and then
-// the latest start for the last hold, and so on backward.
-pub fn best_route(problem: Problem) -> Route {
+// the latest start for the last stay, and so on backward.
+pub fn best_route(problem: PlainProblem) -> PlainRoute {
   proved require problem.is_steady()
   claim never panics
-  claim problem.is_path_to(problem.during.end, result.holds)
-  claim result.score.exact() == problem.score_of(result.holds)
+  claim problem.is_path_to(problem.during.end, result.stays)
+  claim result.score.exact() == problem.score_of(result.stays)
   claim result.score.exact() == problem.best(problem.during.end)
 
   stages = find_stages(problem)
   prove is_stage_at(stages, stages.size - 1, problem.during.end)
   proof best_is_small(problem, problem.tariffs.size, problem.during.end)
   score = stages[stages.size - 1].best.score.at(problem.during.end)
-  Route { holds: trace_back(problem, stages), score }
+  PlainRoute { stays: trace_back(problem, stages), score }
 }
 
 // Finds the best complete path for each tick that one can end on.
-fn find_stages(problem: Problem) -> List<Stage> {
+fn find_stages(problem: PlainProblem) -> List<Stage> {
   proved require problem.is_steady()
   claim never panics
   claim are_right_until(problem, result, problem.during.end + 1)
 
-  Problem { during, min_hold, .. } = problem
+  PlainProblem { during, min_hold, .. } = problem
   var candidates = List.filled_by(problem.tariffs.size, at => Candidate.new(problem, at))
   var stages = List<Stage>(), bests = List<Best>(), now = during.start + min_hold
   while now <= during.end {
@@ -229,8 +229,8 @@ fn find_stages(problem: Problem) -> List<Stage> {
   stages
 }
 
-// Returns the score for the move that begins a fresh hold, or none if no path is complete by then.
-fn arrival_score(problem: Problem, stages: [Stage], edit step: Step) -> Line? {
+// Returns the score for the move that begins a fresh stay, or none if no path is complete by then.
+fn arrival_score(problem: PlainProblem, stages: [Stage], edit step: Step) -> Line? {
   proved require step.is_within(problem) and are_right_until(problem, stages, step.now)
   proved require problem.is_steady() and are_gentle(problem, stages)
   claim never panics
@@ -254,7 +254,7 @@ fn arrival_score(problem: Problem, stages: [Stage], edit step: Step) -> Line? {
 
 // Takes each candidate through the step, and leaves its best paths in `bests`.
 fn advance_all(
-  problem: Problem,
+  problem: PlainProblem,
   edit candidates: List<Candidate>,
   arrival: Line?,
   edit step: Step,
@@ -308,25 +308,25 @@ fn lowest(bests: [Best], edit step: Step) -> Best {
   winner
 }
 
-fn trace_back(problem: Problem, stages: [Stage]) -> List<Hold> {
+fn trace_back(problem: PlainProblem, stages: [Stage]) -> List<Stay> {
   proved require are_right_until(problem, stages, problem.during.end + 1)
   claim never panics
   claim problem.is_path_to(problem.during.end, result)
   claim problem.score_of(result) == problem.best(problem.during.end)
 
-  Problem { during, min_hold, .. } = problem
-  var holds = List<Hold>(), end = during.end
+  PlainProblem { during, min_hold, .. } = problem
+  var stays = List<Stay>(), end = during.end
   while end > during.start {
     invariant end == during.start or problem.first_end() <= end <= during.end
-    invariant if holds.size == 0 {
+    invariant if stays.size == 0 {
       end == during.end
     } else {
-      holds[0].during.end == during.end and holds[holds.size - 1].during.start == end
+      stays[0].during.end == during.end and stays[stays.size - 1].during.start == end
     }
 
-    invariant every i in 1..holds.size { holds[i].during.end == holds[i - 1].during.start }
-    invariant every hold in holds { problem.allows(hold) }
-    invariant problem.score_of(holds).plus(best_or_nothing(problem, end))
+    invariant every i in 1..stays.size { stays[i].during.end == stays[i - 1].during.start }
+    invariant every stay in stays { problem.allows(stay) }
+    invariant problem.score_of(stays).plus(best_or_nothing(problem, end))
       == problem.best(during.end)
 
     decreases end - during.start
@@ -339,12 +339,12 @@ fn trace_back(problem: Problem, stages: [Stage]) -> List<Hold> {
       :latest => end - min_hold
     }
 
-    hold = Hold { position: best.position, during: Span { start, end } }
-    prove problem.best(end) == best_or_nothing(problem, start).plus(problem.hold_score(hold))
-    holds.push(hold)
+    stay = Stay { position: best.position, during: Span { start, end } }
+    prove problem.best(end) == best_or_nothing(problem, start).plus(problem.stay_score(stay))
+    stays.push(stay)
     end = start
   }
 
-  holds.reverse()
-  holds
+  stays.reverse()
+  stays
 }

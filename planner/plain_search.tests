@@ -10,12 +10,13 @@ fn tariff_of(costs: [(Tick, Tick, Weight)]) -> Tariff {
   }))
 }
 
-// Searches ticks 0 to 100, where a move costs 50, or 5 at a scene change. Returns when each hold
+// Searches ticks 0 to 100, where a move costs 50, or 5 at a scene change. Returns when each stay
 // starts, and where.
 fn starts(min_hold: Int, tariffs: [Tariff], scene_changes: [Tick]) -> List<(Int, Int)> {
   prices = MovePrices.new(MoveCosts { mid_scene: 50, at_scene_change: 5 }, scene_changes)
-  route = best_route(Problem { during: Span { start: 0, end: 100 }, min_hold, tariffs, prices })
-  route.holds.map(hold => (Int(hold.during.start), Int(hold.position)))
+  route =
+    best_route(PlainProblem { during: Span { start: 0, end: 100 }, min_hold, tariffs, prices })
+  route.stays.map(stay => (Int(stay.during.start), Int(stay.position)))
 }
 
 test "with nothing to dodge, it stays in the first position" {
@@ -40,7 +41,7 @@ test "a minimum time can put a move where nothing else happens" {
   expect starts(12, [first, second], []) == [(0, 0), (33, 1), (45, 0)]
 }
 
-test "the first and last holds last the minimum time too" {
+test "the first and last stays last the minimum time too" {
   tariffs = [tariff_of([(98, 100, 999)]), tariff_of([(0, 2, 999), (2, 98, 1)])]
   expect starts(30, tariffs, []) == [(0, 0), (70, 1)]
   expect starts(50, tariffs, []) == [(0, 0), (50, 1)]
@@ -48,7 +49,7 @@ test "the first and last holds last the minimum time too" {
 }
 
 // The second position becomes worth a move at tick 50, when no rate changes.
-test "one minimum time can push back the hold before it" {
+test "one minimum time can push back the stay before it" {
   first = tariff_of([(65, 100, 99)])
   second = tariff_of([(0, 95, 1), (95, 100, 99)])
   third = tariff_of([(0, 85, 9)])

@@ -2,7 +2,7 @@
 
 import overlays { Cue, MoveCosts, NoRoom, Overlay, Region, Span, Timeline, Track }
 import random
-import ./models { Puzzle, Way, model_ways, next_to_place, steps_of, try_every_hold, try_every_path }
+import ./models { Puzzle, Way, model_ways, next_to_place, steps_of, try_every_stay, try_every_path }
 import ./worlds { World, crowded_world, cued_world, pinned_world, random_world, roomy_world }
 
 // Each overlay's path, or the first overlay that has none, because of others or of its own pins.
@@ -97,7 +97,7 @@ fn expect_best_of_all_paths(take world: World) {
 }
 
 fn expect_best_on_any_clock(world: World) {
-  expected = model_outcome(world, try_every_hold)
+  expected = model_outcome(world, try_every_stay)
   for scale in [1, 3, 1 << 50] { expect real_outcome(world, scale) == expected }
 }
 
@@ -128,14 +128,14 @@ test "the random worlds have refusals, and plenty of moves" {
 test "each track is the best when there are dozens of positions" {
   var rng = random.new(each(0..60))
   world = roomy_world(edit rng)
-  expect real_outcome(world, 1) == model_outcome(world, try_every_hold)
+  expect real_outcome(world, 1) == model_outcome(world, try_every_stay)
 }
 
 test "hundreds of overlays take their turns by priority, however high or low that is" {
   var rng = random.new(each(0..10))
   world = crowded_world(edit rng, each(20, 300))
   outcome = real_outcome(world, 1)
-  expect outcome is :placed(_) and outcome == model_outcome(world, try_every_hold)
+  expect outcome is :placed(_) and outcome == model_outcome(world, try_every_stay)
 }
 
 test "with cues, each track is the best of all the paths that there are" {

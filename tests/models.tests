@@ -89,19 +89,19 @@ fn Puzzle.judge(self, positions: [Int]) -> Way? {
   }
 
   var is_hasty = false, first = 0
-  for hold in positions.chunks_by(position => position) {
-    if @stay_length(first, first + hold.size) < @min_hold { is_hasty = true }
-    first += hold.size
+  for stay in positions.chunks_by(position => position) {
+    if @stay_length(first, first + stay.size) < @min_hold { is_hasty = true }
+    first += stay.size
   }
 
   if moves > 0 and (@is_still or is_hasty) { return none }
   Way { collisions, cost, moves, positions }
 }
 
-// Lower is better. Ties go to the first position and the latest start, from the last hold backward.
+// Lower is better. Ties go to the first position and the latest start, from the last stay backward.
 fn Way.rank(self) -> ((Int, Int, Int), List<(Int, Int)>) {
-  holds = @positions.chunks_by(position => position).map(hold => (hold[0], Int(hold.size)))
-  (@score(), holds.reversed())
+  stays = @positions.chunks_by(position => position).map(stay => (stay[0], Int(stay.size)))
+  (@score(), stays.reversed())
 }
 
 fn Way.score(self) -> (Int, Int, Int) { (@collisions, @cost, @moves) }
@@ -115,8 +115,8 @@ pub fn try_every_path(puzzle: Puzzle) -> Way? {
   paths.filter_map(path => puzzle.judge(path)).min_by(way => way.rank())
 }
 
-// Extends the best path up to each step by every hold that could follow it.
-pub fn try_every_hold(puzzle: Puzzle) -> Way? {
+// Extends the best path up to each step by every stay that could follow it.
+pub fn try_every_stay(puzzle: Puzzle) -> Way? {
   steps = puzzle.covering.size
   var best = List.filled<Way?>(steps + 1, none)
   best[0] = Way { cost: 0, moves: 0, positions: [] }

@@ -2,7 +2,7 @@
 
 import overlays { Cue, MoveCosts, NoRoom, Overlay, Rect, Timeline }
 import random
-import ./models { Way, model_ways, steps_of, try_every_hold }
+import ./models { Way, model_ways, steps_of, try_every_stay }
 import ./stories { fixed, low, planned, span }
 import ./worlds { World, cued_world, pinned_world, random_world, shared_pixels }
 
@@ -37,7 +37,7 @@ test "a refusal describes the path that collides for the least time" {
   }
 
   _ = overlays.plan(world.timeline, world.shown, world.costs) catch NoRoom(refusal) {
-    ways = model_ways(world, try_every_hold)
+    ways = model_ways(world, try_every_stay)
     if ways[refusal.overlay] is none {
       // No path keeps its pins, so the refusal names one of those instead.
       expect refusal.blocker == refusal.overlay
@@ -71,7 +71,7 @@ test "a refusal names the blocker whose time starts first, and the first tick at
   }
 
   _ = overlays.plan(world.timeline, world.shown, world.costs) catch NoRoom(refusal) {
-    ways = model_ways(world, try_every_hold)
+    ways = model_ways(world, try_every_stay)
     path = ways[refusal.overlay] else panic("it never had a turn")
     var meetings = List<(Int, Int, Int)>()
     for index, other in world.shown {

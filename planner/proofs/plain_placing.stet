@@ -15,7 +15,7 @@ spec fn is_tariff_of(tariff: Tariff, rect: Rect, regions: [Region], obstacles: [
 }
 
 spec fn is_problem_of(
-  problem: Problem,
+  problem: PlainProblem,
   overlay: Overlay,
   regions: [Region],
   obstacles: [Obstacle],
@@ -51,30 +51,30 @@ proof fn totals_agree(
 }
 
 proof fn scores_agree(
-  problem: Problem,
+  problem: PlainProblem,
   overlay: Overlay,
   regions: [Region],
   obstacles: [Obstacle],
-  holds: [Hold],
+  stays: [Stay],
   placements: [Placement],
 ) {
-  require is_problem_of(problem, overlay, regions, obstacles), holds.size == placements.size
-  require every i in 0..holds.size {
-    holds[i].during == placements[i].during
-      and (holds[i].during.start == overlay.during.start) == (i == 0)
-      and overlay.positions.get(holds[i].position) == placements[i].rect
+  require is_problem_of(problem, overlay, regions, obstacles), stays.size == placements.size
+  require every i in 0..stays.size {
+    stays[i].during == placements[i].during
+      and (stays[i].during.start == overlay.during.start) == (i == 0)
+      and overlay.positions.get(stays[i].position) == placements[i].rect
   }
 
-  claim problem.score_of(holds)
+  claim problem.score_of(stays)
     == ranking.score_of(overlay, placements, regions, obstacles, problem.prices)
-  decreases holds.size
+  decreases stays.size
 
-  if holds.size > 0 {
-    last = holds.size - 1
-    Span { start, end } = holds[last].during
-    scores_agree(problem, overlay, regions, obstacles, holds[..last], placements[..last])
+  if stays.size > 0 {
+    last = stays.size - 1
+    Span { start, end } = stays[last].during
+    scores_agree(problem, overlay, regions, obstacles, stays[..last], placements[..last])
     totals_agree(
-      problem.tariffs[holds[last].position],
+      problem.tariffs[stays[last].position],
       placements[last].rect,
       regions,
       obstacles,
@@ -85,7 +85,7 @@ proof fn scores_agree(
 }
 
 proof fn no_rival_beats_best(
-  problem: Problem,
+  problem: PlainProblem,
   overlay: Overlay,
   regions: [Region],
   obstacles: [Obstacle],
@@ -95,9 +95,9 @@ proof fn no_rival_beats_best(
   claim problem.best(problem.during.end)
     .is_at_most(ranking.score_of(overlay, rival.placements, regions, obstacles, problem.prices))
 
-  holds = rival.placements.map(each => Hold { position: each.position, during: each.during })
-  no_path_beats_best(problem, problem.during.end, holds)
-  scores_agree(problem, overlay, regions, obstacles, holds, rival.placements)
+  stays = rival.placements.map(each => Stay { position: each.position, during: each.during })
+  no_path_beats_best(problem, problem.during.end, stays)
+  scores_agree(problem, overlay, regions, obstacles, stays, rival.placements)
 }
 
 proof fn tariff_follows_regions(
