@@ -2,7 +2,7 @@
 
 part proofs/cue_placing
 
-import ./cue_problem { CueProblem, is_chargeable, pin_penalty }
+import ./cue_problem { CueProblem, is_chargeable }
 import ./cue_search { CueRoute }
 import ./geometry { Rect, Span, Tick, are_in_sequence }
 import ./moves { MovePrices }
@@ -10,7 +10,7 @@ import ./obstacle { Obstacle, blocked_spans, is_blocked, time_blocked }
 import ./overlay { Cue, Overlay, Placement, Track }
 import ./ranking
 import ./rules
-import ./score { Score }
+import ./score { Score, pin_penalty }
 import ./span_index { SpanIndex }
 import ./timeline { Region, max_regions }
 import ./total { Total }
@@ -179,9 +179,9 @@ fn totals_in(
     )
 
     proof cue_is_chargeable(placement.rect, placement.during, regions, obstacles)
-    penalty = if is_pinned_elsewhere(cues[at], position) { pin_penalty } else { 0 }
+    for_pin = if is_pinned_elsewhere(cues[at], position) { pin_penalty } else { 0 }
     ticks = if blocked[at] is some(times) { times[position] } else { 0 }
-    score = Score { collisions: penalty + ticks, cost: costs[at] }
+    score = Score { penalty: for_pin + ticks, cost: costs[at] }
     totals.push(totals[at].plus(score))
   }
 

@@ -2,13 +2,9 @@
 
 import ./geometry { Tick }
 import ./moves { MoveCost }
-import ./score { Score }
+import ./score { Score, pin_penalty }
 import ./tariff { max_rate }
 import ./total { Total }
-
-// Breaking a pin counts as this many collisions, which is more than there are ticks. So the best
-// path breaks as few pins as it can, whatever it runs into.
-pub const pin_penalty: i128 = 1 << 63
 
 // Cues are given by index, and a run of them leaves out its `end`, as a span does.
 pub data CueProblem {
@@ -58,7 +54,7 @@ pub spec fn CueProblem.is_steady(self) -> Bool {
 }
 
 pub spec fn is_chargeable(score: Total, ticks: Int) -> Bool {
-  0 <= score.collisions <= (pin_penalty + 1) * ticks
+  0 <= score.penalty <= (pin_penalty + 1) * ticks
     and 0 <= score.cost <= max_rate * ticks
     and score.moves == 0
 }

@@ -8,7 +8,7 @@
 part proofs/cue_search
 
 import ./cue_problem { CueProblem, is_move }
-import ./score { Score }
+import ./score { Score, pin_penalty }
 import ./tariff { max_rate }
 import ./total { Total, max_int }
 

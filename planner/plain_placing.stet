@@ -85,12 +85,12 @@ fn tariff_at(rect: Rect, regions: [Region], obstacles: [Obstacle]) -> Tariff {
     invariant charges.sum(charge => charge.rate.cost) <= regions.size << 32
     invariant every tick: Tick {
       charged_at(charges, tick) == Total {
-        collisions: Int(rules.includes(blocked[..at], tick)),
+        penalty: Int(rules.includes(blocked[..at], tick)),
         cost: rules.covering_at(regions, rect, tick),
       }
     }
 
-    charges.push(Charge { during, rate: Rate { collisions: 1 } })
+    charges.push(Charge { during, rate: Rate { penalty: 1 } })
   }
 
   Tariff.new(charges)

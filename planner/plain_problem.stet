@@ -54,7 +54,7 @@ pub spec fn PlainProblem.allows(self, stay: Stay) -> Bool {
 
 pub spec fn PlainProblem.score_of(self, stays: [Stay]) -> Total {
   Total {
-    collisions: stays.sum(stay => @stay_score(stay).collisions),
+    penalty: stays.sum(stay => @stay_score(stay).penalty),
     cost: stays.sum(stay => @stay_score(stay).cost),
     moves: stays.sum(stay => @stay_score(stay).moves),
   }

@@ -16,7 +16,7 @@ pub spec fn score_of(
   prices: MovePrices,
 ) -> Total {
   Total {
-    collisions: placements.sum(
+    penalty: placements.sum(
       each => time_blocked(obstacles, each.rect, each.during.start, each.during.end)
     ),
     cost: rules.cost_of(overlay, placements, regions, prices.scene_changes, prices.costs),

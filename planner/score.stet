@@ -3,27 +3,29 @@
 import ./geometry { Tick, first_tick, last_tick }
 import ./total { Total, max_int }
 
-// Scores are compared field by field, and the lower one is better. A collision is a tick spent over
-// an earlier overlay. No saving makes up for one, so the best path only collides if every path
-// does.
-pub data Score { collisions: i128 = 0, cost: i128 = 0, moves: Int = 0 }
+// Scores are compared field by field, and the lower one is better. `penalty` is for what no plan
+// may do: 1 for each tick spent over an earlier overlay, and `pin_penalty` for each broken pin. No
+// saving makes up for it, so the best path only has a penalty if every path does.
+pub data Score { penalty: i128 = 0, cost: i128 = 0, moves: Int = 0 }
 Score is Ordered
 
+// This is more than there are ticks. So the best path breaks as few pins as it can, whatever it
+// runs into.
+pub const pin_penalty: i128 = 1 << 63
+
 // What each tick adds to a score.
-pub data Rate { collisions: Int = 0, cost: Int = 0 }
+pub data Rate { penalty: Int = 0, cost: Int = 0 }
 
 // A score that grows at a steady rate, and is `base` at tick 0.
 pub data Line { base: Score = Score {}, rate: Rate = Rate {} }
 
-pub spec fn Score.exact(self) -> Total {
-  Total { collisions: @collisions, cost: @cost, moves: @moves }
-}
+pub spec fn Score.exact(self) -> Total { Total { penalty: @penalty, cost: @cost, moves: @moves } }
 
-pub spec fn Rate.exact(self) -> Total { Total { collisions: @collisions, cost: @cost } }
+pub spec fn Rate.exact(self) -> Total { Total { penalty: @penalty, cost: @cost } }
 
 pub spec fn Line.exact_at(self, tick: Int) -> Total {
   Total {
-    collisions: @base.collisions + @rate.collisions * tick,
+    penalty: @base.penalty + @rate.penalty * tick,
     cost: @base.cost + @rate.cost * tick,
     moves: @base.moves,
   }
@@ -47,32 +49,24 @@ pub proof fn base_is_small(line: Line, tick: Int) {
 }
 
 pub fn Score.plus(self, other: Score) -> Score {
-  Score {
-    collisions: @collisions + other.collisions,
-    cost: @cost + other.cost,
-    moves: @moves + other.moves,
-  }
+  Score { penalty: @penalty + other.penalty, cost: @cost + other.cost, moves: @moves + other.moves }
 }
 
 pub fn Score.minus(self, other: Score) -> Score {
-  Score {
-    collisions: @collisions - other.collisions,
-    cost: @cost - other.cost,
-    moves: @moves - other.moves,
-  }
+  Score { penalty: @penalty - other.penalty, cost: @cost - other.cost, moves: @moves - other.moves }
 }
 
 pub fn Rate.plus(self, other: Rate) -> Rate {
-  Rate { collisions: @collisions + other.collisions, cost: @cost + other.cost }
+  Rate { penalty: @penalty + other.penalty, cost: @cost + other.cost }
 }
 
-pub fn Rate.negated(self) -> Rate { Rate { collisions: -@collisions, cost: -@cost } }
+pub fn Rate.negated(self) -> Rate { Rate { penalty: -@penalty, cost: -@cost } }
 
 pub fn Rate.over(self, ticks: Int) -> Score {
-  Score { collisions: i128(@collisions) * ticks, cost: i128(@cost) * ticks }
+  Score { penalty: i128(@penalty) * ticks, cost: i128(@cost) * ticks }
 }
 
-pub fn Rate.is_rising(self) -> Bool { (@collisions, @cost) > (0, 0) }
+pub fn Rate.is_rising(self) -> Bool { (@penalty, @cost) > (0, 0) }
 
 pub fn Line.at(self, tick: Int) -> Score {
   claim result.exact() == @exact_at(tick)
@@ -140,8 +134,8 @@ fn Line.keeps_sign_until(self, now: Int, limit: Int) -> Int {
   claim every tick in now..result { @exact_at(tick).sign() == @exact_at(now).sign() }
 
   score = @at(now)
-  ticks = if score.collisions != 0 or @rate.collisions != 0 {
-    ticks_with_same_sign(score.collisions, @rate.collisions, limit - now)
+  ticks = if score.penalty != 0 or @rate.penalty != 0 {
+    ticks_with_same_sign(score.penalty, @rate.penalty, limit - now)
   } else {
     ticks_with_same_sign(score.cost, @rate.cost, limit - now)
   }

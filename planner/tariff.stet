@@ -14,8 +14,8 @@ pub data Charge { during: Span, rate: Rate }
 
 pub spec fn charged_at(charges: [Charge], tick: Int) -> Total {
   Total {
-    collisions: charges.sum(each => if each.during.start <= tick < each.during.end {
-      each.rate.collisions
+    penalty: charges.sum(each => if each.during.start <= tick < each.during.end {
+      each.rate.penalty
     } else {
       0
     }),
@@ -28,7 +28,7 @@ pub spec fn charged_at(charges: [Charge], tick: Int) -> Total {
 }
 
 pub spec fn is_in_range(rate: Total) -> Bool {
-  0 <= rate.collisions <= 1 and 0 <= rate.cost <= max_rate
+  0 <= rate.penalty <= 1 and 0 <= rate.cost <= max_rate
 }
 
 data Change { at: Tick, by: Rate }
@@ -51,8 +51,7 @@ pub spec fn Tariff.total_before(self, tick: Int) -> Total {
   decreases tick - first_tick
   claim result.moves == 0
   claim if first_tick <= tick <= last_tick {
-    0 <= result.collisions <= tick - first_tick
-      and 0 <= result.cost <= max_rate * (tick - first_tick)
+    0 <= result.penalty <= tick - first_tick and 0 <= result.cost <= max_rate * (tick - first_tick)
   }
 
   if tick <= first_tick { Total {} } else { @total_before(tick - 1).plus(@rate_at(tick - 1)) }
@@ -94,7 +93,7 @@ fn net_changes(edges: [Change]) -> List<Change> {
   var changes = List<Change>(), sum = Rate {}
   for index, edge in edges {
     invariant sum == Rate {} or (0 < index < edges.size and edges[index - 1].at == edges[index].at)
-    invariant sum.collisions.abs() + sum.cost.abs() <= edges[..index].sum(size_of)
+    invariant sum.penalty.abs() + sum.cost.abs() <= edges[..index].sum(size_of)
     invariant index == edges.size or every change in changes { change.at < edges[index].at }
     invariant every tick: Tick {
       rate_after(edges[..index], tick) == rate_after(changes, tick)
@@ -129,7 +128,7 @@ pub spec fn Meter.can_read(self, tariff: Tariff, now: Int) -> Bool {
 pub spec fn is_small(total: Line) -> Bool {
   is_in_range(total.rate.exact())
     and total.base.moves == 0
-    and -(1 << 122) <= total.base.collisions <= 3 << 122
+    and -(1 << 122) <= total.base.penalty <= 3 << 122
     and -(1 << 122) <= total.base.cost <= 3 << 122
 }
 

@@ -29,11 +29,11 @@ spec fn score_in(
   score_under(rect, cue.during, regions, obstacles).plus(penalty_for(Int(is_broken)))
 }
 
-spec fn penalty_for(broken_pins: Int) -> Total { Total { collisions: pin_penalty * broken_pins } }
+spec fn penalty_for(broken_pins: Int) -> Total { Total { penalty: pin_penalty * broken_pins } }
 
 spec fn score_under(rect: Rect, during: Span, regions: [Region], obstacles: [Obstacle]) -> Total {
   Total {
-    collisions: time_blocked(obstacles, rect, during.start, during.end),
+    penalty: time_blocked(obstacles, rect, during.start, during.end),
     cost: rules.covering(regions, rect, during.start, during.end),
   }
 }
@@ -295,7 +295,7 @@ proof fn scores_agree_until(
 
   claim problem.score_until(positions, end)
     == Total {
-      collisions: placements[..end].sum(
+      penalty: placements[..end].sum(
         each => time_blocked(obstacles, each.rect, each.during.start, each.during.end)
       ),
       cost: range_list(0, end)
@@ -368,7 +368,7 @@ proof fn pins_come_first(
   collisions_fit(rival, obstacles, rival.placements.size)
 
   // So one more broken pin outweighs any difference in collisions.
-  prove 0 <= score.collisions < pin_penalty and 0 <= other.collisions < pin_penalty
+  prove 0 <= score.penalty < pin_penalty and 0 <= other.penalty < pin_penalty
 }
 
 proof fn best_route_is_best_track(

@@ -73,7 +73,7 @@ spec fn are_bests(problem: CueProblem, bests: [Stay]) -> Bool {
 // cue.
 spec fn is_possible(problem: CueProblem, score: Total, end: Int) -> Bool {
   ticks = problem.time(end) - problem.time(0)
-  0 <= score.collisions <= (cue_problem.pin_penalty + 1) * ticks
+  0 <= score.penalty <= (pin_penalty + 1) * ticks
     and 0 <= score.moves <= ticks
     and 0 <= score.cost <= (max_rate + max_int) * ticks
 }

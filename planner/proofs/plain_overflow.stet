@@ -10,13 +10,13 @@ part of plain_search
 // It's no more than a path could score by this tick.
 spec fn is_possible(score: Total, tick: Int) -> Bool {
   ticks = tick - first_tick
-  0 <= score.collisions <= ticks
+  0 <= score.penalty <= ticks
     and 0 <= score.moves <= ticks
     and 0 <= score.cost <= (max_rate + max_int) * ticks
 }
 
 spec fn is_gentle(problem: PlainProblem, line: Line, tick: Int) -> Bool {
-  first_tick - tick <= line.rate.collisions <= 1
+  first_tick - tick <= line.rate.penalty <= 1
     and line.rate.cost.abs() <= weight_changed_by(problem.regions, tick)
 }
 
@@ -29,9 +29,7 @@ spec fn is_bounded(problem: PlainProblem, line: Line, tick: Int) -> Bool {
 }
 
 spec fn can_compare(line: Line, tick: Int) -> Bool {
-  line.is_small_at(tick)
-    and -(1 << 62) <= line.rate.collisions <= 1
-    and line.rate.cost.abs() < 1 << 62
+  line.is_small_at(tick) and -(1 << 62) <= line.rate.penalty <= 1 and line.rate.cost.abs() < 1 << 62
 }
 
 spec fn can_arrive(problem: PlainProblem, arrival: Line?, now: Int) -> Bool {
@@ -48,7 +46,7 @@ proof fn total_grows_slowly(tariff: Tariff, start: Int, end: Int) {
   require first_tick <= start <= end <= last_tick
 
   spec added = tariff.total_before(end).minus(tariff.total_before(start))
-  claim 0 <= added.collisions <= end - start and 0 <= added.cost <= max_rate * (end - start)
+  claim 0 <= added.penalty <= end - start and 0 <= added.cost <= max_rate * (end - start)
 
   decreases end - start
 

@@ -8,7 +8,7 @@ import ../ranking
 spec fn is_tariff_of(tariff: Tariff, rect: Rect, regions: [Region], obstacles: [Obstacle]) -> Bool {
   every tick: Tick {
     tariff.rate_at(tick) == Total {
-      collisions: Int(is_blocked(obstacles, rect, tick)),
+      penalty: Int(is_blocked(obstacles, rect, tick)),
       cost: rules.covering_at(regions, rect, tick),
     }
   }
@@ -39,7 +39,7 @@ proof fn totals_agree(
 ) {
   require is_tariff_of(tariff, rect, regions, obstacles), start <= end
   claim tariff.total_before(end).minus(tariff.total_before(start)) == Total {
-    collisions: time_blocked(obstacles, rect, start, end),
+    penalty: time_blocked(obstacles, rect, start, end),
     cost: rules.covering(regions, rect, start, end),
   }
 

@@ -4,14 +4,14 @@ part of tariff
 
 spec fn rate_after(changes: [Change], tick: Int) -> Total {
   Total {
-    collisions: changes.sum(change => if change.at <= tick { change.by.collisions } else { 0 }),
+    penalty: changes.sum(change => if change.at <= tick { change.by.penalty } else { 0 }),
     cost: changes.sum(change => if change.at <= tick { change.by.cost } else { 0 }),
   }
 }
 
 spec fn sum_of(changes: [Change]) -> Total {
   Total {
-    collisions: changes.sum(change => change.by.collisions),
+    penalty: changes.sum(change => change.by.penalty),
     cost: changes.sum(change => change.by.cost),
   }
 }
@@ -19,7 +19,7 @@ spec fn sum_of(changes: [Change]) -> Total {
 spec fn size_of(change: Change) -> Int {
   claim result >= 0
 
-  change.by.collisions.abs() + change.by.cost.abs()
+  change.by.penalty.abs() + change.by.cost.abs()
 }
 
 // The time of the last change that the meter has passed.
