@@ -76,15 +76,17 @@ fn problem_for(
   claim has_scores_of(result, overlay, cues, regions, obstacles)
   claim result.is_steady()
 
-  obstacle_times = SpanIndex.new(obstacles.map(obstacle => obstacle.placement.during))
-  blocked = cues.map(cue => blocked_times(overlay, cue, obstacle_times, obstacles))
+  scores = score_cues(overlay, cues, regions, obstacles)
+
+  // Each row is freed once it's added up, since a long track's rows take most of its memory.
   var totals = List<List<Score>>()
-  for position in 0..overlay.positions.size {
+  for position, row in take scores {
     invariant totals.size == position and every done in 0..position {
       are_totals_of(totals[done], overlay, cues, done, regions, obstacles)
     }
 
-    totals.push(totals_in(overlay, cues, position, regions, blocked, proof_only(obstacles)))
+    proof scores_fit(row, overlay, cues, position, regions, obstacles, cues.size)
+    totals.push(running_totals(row))
   }
 
   problem = CueProblem {
@@ -106,138 +108,155 @@ fn place(overlay: Overlay, cue: Cue, position: Size) -> Placement {
   Placement { during: cue.during, rect, position }
 }
 
-fn placements_in(overlay: Overlay, cues: [Cue], position: Size) -> List<Placement> {
-  proved require has_cues(overlay, cues) and position < overlay.positions.size
-  claim never panics
-  claim rules.shows_cues(overlay, cues, result) and are_in_sequence(result.map(each => each.during))
-  claim every each in result {
-    each.position == position and lies_in(each.rect, overlay.positions[position])
-  }
-
-  cues.map(cue => place(overlay, cue, position))
-}
-
-// Returns how long the cue would collide for in each position, or none if nothing shares its time.
-// Its obstacles are looked up once for all of its positions.
-fn blocked_times(
-  overlay: Overlay,
-  cue: Cue,
-  times: SpanIndex,
-  obstacles: [Obstacle],
-) -> List<Int>? {
-  proved require times.spans == obstacles.map(obstacle => obstacle.placement.during)
-  proved require (cue.rects else overlay.positions).size == overlay.positions.size
-  claim never panics
-  claim are_times_of(result, overlay, cue, obstacles) and could_be_times_of(result, overlay, cue)
-
-  nearby = obstacles_during(cue.during, times, obstacles)
-  if nearby.is_empty() { return none }
-  List.filled_by(
-    overlay.positions.size,
-    position => ticks_blocked(place(overlay, cue, position), nearby),
-  )
-}
-
-fn obstacles_during(span: Span, times: SpanIndex, obstacles: [Obstacle]) -> List<Obstacle> {
-  proved require times.spans == obstacles.map(obstacle => obstacle.placement.during)
-  claim never panics
-  claim block_the_same(result, obstacles, span)
-
-  times.overlapping([span]).map(at => obstacles[at])
-}
-
-// Returns what none of the cues score in this position, then the first, the first two and so on.
-fn totals_in(
+// Returns a row for each position, with what each cue scores there apart from any move. That's its
+// score on an empty screen, plus a penalty for each tick that it spends over an obstacle.
+fn score_cues(
   overlay: Overlay,
   cues: [Cue],
-  position: Size,
   regions: [Region],
-  blocked: [List<Int>?],
-  obstacles: ProofOnly<List<Obstacle>>,
-) -> List<Score> {
-  proved require regions.size <= max_regions and has_cues(overlay, cues) and cues.size > 0
-  proved require position < overlay.positions.size
-  proved require blocked.size == cues.size
-    and every at in 0..cues.size { could_be_times_of(blocked[at], overlay, cues[at]) }
+  obstacles: [Obstacle],
+) -> List<List<Score>> {
+  proved require regions.size <= max_regions and has_cues(overlay, cues)
   claim never panics
-  claim if are_blocked_times(blocked, overlay, cues, obstacles) {
-    are_totals_of(result, overlay, cues, position, regions, obstacles)
+  claim result.size == overlay.positions.size and every position in 0..result.size {
+    are_scores_of(result[position], overlay, cues, position, regions, obstacles)
   }
 
-  placements = placements_in(overlay, cues, position)
-  costs = covering_costs(placements, overlay.positions[position], regions)
-  var totals: List<Score> = [Score {}]
-  for at, placement in placements {
-    invariant totals.size == at + 1
-    invariant if are_blocked_times(blocked, overlay, cues, obstacles) {
-      are_totals_of(totals, overlay, cues[..at], position, regions, obstacles)
+  // With `List.filled_by`, the proof takes a long search.
+  var scores = List<List<Score>>()
+  for position in 0..overlay.positions.size {
+    invariant scores.size == position and every done in 0..position {
+      are_scores_of(scores[done], overlay, cues, done, regions, [])
     }
 
-    invariant is_chargeable(
-      totals[at].exact(),
-      if at == 0 { 0 } else { cues[at - 1].during.end - cues[0].during.start },
-    )
-
-    proof cue_is_chargeable(placement.rect, placement.during, regions, obstacles)
-    for_pin = if is_pinned_elsewhere(cues[at], position) { pin_penalty } else { 0 }
-    ticks = if blocked[at] is some(times) { times[position] } else { 0 }
-    score = Score { penalty: for_pin + ticks, cost: costs[at] }
-    totals.push(totals[at].plus(score))
+    scores.push(scores_alone(overlay, cues, position, regions))
   }
 
-  totals
+  add_collisions(edit scores, overlay, cues, obstacles)
+  scores
 }
 
-// Returns what each placement pays for what it covers. They're all inside `bounds`.
-fn covering_costs(placements: [Placement], bounds: Rect, regions: [Region]) -> List<i128> {
-  proved require regions.size <= max_regions
-    and are_in_sequence(placements.map(each => each.during))
-  proved require every each in placements { lies_in(each.rect, bounds) }
+// Returns what each cue scores in this position, if there are no obstacles.
+fn scores_alone(overlay: Overlay, cues: [Cue], position: Size, regions: [Region]) -> List<Score> {
+  proved require regions.size <= max_regions and has_cues(overlay, cues)
+  proved require position < overlay.positions.size
   claim never panics
-  claim result.size == placements.size and every i in 0..placements.size {
-    result[i] == rules.covering(
-      regions,
-      placements[i].rect,
-      placements[i].during.start,
-      placements[i].during.end,
-    )
-  }
+  claim are_scores_of(result, overlay, cues, position, regions, [])
+  claim every score in result { score.penalty <= pin_penalty }
 
-  var costs = List.filled<i128>(placements.size, 0)
+  costs = covering_costs(overlay, cues, position, regions)
+  List.filled_by(cues.size, at => Score {
+    penalty: if is_pinned_elsewhere(cues[at], position) { pin_penalty } else { 0 },
+    cost: costs[at],
+  })
+}
+
+// Returns what each cue pays for what it covers in this position.
+fn covering_costs(overlay: Overlay, cues: [Cue], position: Size, regions: [Region]) -> List<i128> {
+  proved require regions.size <= max_regions and has_cues(overlay, cues)
+  proved require position < overlay.positions.size
+  claim never panics
+  claim result.size == cues.size
+    and every i in 0..cues.size { result[i] == cost_in(overlay, cues[i], position, regions) }
+
+  bounds = overlay.positions[position]
+  rects = rects_in(overlay, cues, position)
+  var costs = List.filled<i128>(cues.size, 0)
   for at, region in regions {
     invariant every cost in costs { 0 <= cost <= at << 94 }
-    invariant every i in 0..placements.size {
-      costs[i] == regions[..at].sum(each => owed(each, placements[i].rect, placements[i].during))
+    invariant every i in 0..cues.size {
+      costs[i] == regions[..at].sum(
+        each => owed(each, rect_in(overlay, cues[i], position), cues[i].during)
+      )
     }
 
-    if region.rect.overlaps(bounds) { charge_for(region, placements, edit costs) }
+    if region.rect.overlaps(bounds) { charge_for(region, cues, rects, edit costs) }
   }
 
-  prove every each in placements {
-    regions.sum(region => owed(region, each.rect, each.during))
-      == rules.covering(regions, each.rect, each.during.start, each.during.end)
+  prove every cue in cues {
+    regions.sum(region => owed(region, rect_in(overlay, cue, position), cue.during))
+      == cost_in(overlay, cue, position, regions)
   } by {
-    regions_add_up(regions, each.rect, each.during)
+    regions_add_up(regions, rect_in(overlay, cue, position), cue.during)
   }
 
   costs
 }
 
-fn charge_for(region: Region, placements: [Placement], edit costs: List<i128>) {
-  proved require are_in_sequence(placements.map(each => each.during))
-    and costs.size == placements.size
-  proved require every cost in costs { 0 <= cost <= 1 << 124 }
+// This is a function of its own so that an importer can prove that it never panics.
+fn rects_in(overlay: Overlay, cues: [Cue], position: Size) -> List<Rect> {
+  proved require has_cues(overlay, cues) and position < overlay.positions.size
   claim never panics
-  claim costs.size == placements.size and every i in 0..costs.size {
-    costs[i] == (old costs)[i] + owed(region, placements[i].rect, placements[i].during)
+  claim result.size == cues.size
+    and every at in 0..cues.size { result[at] == rect_in(overlay, cues[at], position) }
+
+  cues.map(cue => place(overlay, cue, position).rect)
+}
+
+// `rects` has what each cue fills.
+fn charge_for(region: Region, cues: [Cue], rects: [Rect], edit costs: List<i128>) {
+  proved require are_in_sequence(cues.map(cue => cue.during))
+  proved require cues.size == rects.size == costs.size
+    and every cost in costs { 0 <= cost <= 1 << 124 }
+  claim never panics
+  claim costs.size == cues.size and every i in 0..costs.size {
+    costs[i] == (old costs)[i] + owed(region, rects[i], cues[i].during)
   }
 
-  first = placements.partition_point(each => each.during.end <= region.during.start)
-  for at in first..placements.size {
-    Placement { during, rect, .. } = placements[at]
+  first = cues.partition_point(cue => cue.during.end <= region.during.start)
+  for at in first..cues.size {
+    during = cues[at].during
     if during.start >= region.during.end { break }
-    costs[at] += i128(region.cost_per_tick(rect)) * shared_ticks(region.during, during)
+    costs[at] += i128(region.cost_per_tick(rects[at])) * shared_ticks(region.during, during)
   }
+}
+
+// Adds 1 to a cue's penalty in each position, for each tick that it would be blocked there.
+fn add_collisions(
+  edit scores: List<List<Score>>,
+  overlay: Overlay,
+  cues: [Cue],
+  obstacles: [Obstacle],
+) {
+  proved require has_cues(overlay, cues) and scores.size == overlay.positions.size
+  proved require every row in scores {
+    row.size == cues.size and every score in row { score.penalty <= pin_penalty }
+  }
+
+  claim never panics
+  claim scores.size == old scores.size and every position in 0..scores.size {
+    has_collisions(scores[position], (old scores)[position], overlay, cues, position, obstacles)
+  }
+
+  // The screen gave the obstacles for all of the cues together. Without an index of their own, each
+  // cue would have to read them all, or search the whole screen again.
+  index = SpanIndex.new(obstacles.map(obstacle => obstacle.placement.during))
+  for at, cue in cues {
+    invariant scores.size == old scores.size and every each in 0..scores.size {
+      has_collisions(scores[each], (old scores)[each], overlay, cues[..at], each, obstacles)
+    }
+
+    // For speed, one lookup serves all of the positions, and a cue with no obstacles is skipped.
+    nearby = obstacles_during(cue.during, index, obstacles)
+    proof nearby_ones_suffice(overlay, cue, nearby, obstacles)
+    if nearby.is_empty() { continue }
+    for position in 0..scores.size {
+      invariant scores.size == old scores.size and every each in 0..scores.size {
+        done = cues[..at + Int(each < position)]
+        has_collisions(scores[each], (old scores)[each], overlay, done, each, obstacles)
+      }
+
+      scores[position][at].penalty += ticks_blocked(place(overlay, cue, position), nearby)
+    }
+  }
+}
+
+fn obstacles_during(span: Span, index: SpanIndex, obstacles: [Obstacle]) -> List<Obstacle> {
+  proved require index.spans == obstacles.map(obstacle => obstacle.placement.during)
+  claim never panics
+  claim block_the_same(result, obstacles, span)
+
+  index.overlapping([span]).map(at => obstacles[at])
 }
 
 fn ticks_blocked(placement: Placement, obstacles: [Obstacle]) -> Int {
@@ -252,3 +271,22 @@ fn ticks_blocked(placement: Placement, obstacles: [Obstacle]) -> Int {
 }
 
 fn shared_ticks(a: Span, b: Span) -> Int { max(min(a.end, b.end) - max(a.start, b.start), 0) }
+
+// Returns the sum of none of the scores, then of the first, of the first two and so on.
+fn running_totals(scores: [Score]) -> List<Score> {
+  proved require can_add_up(scores)
+  claim never panics
+  claim result.size == scores.size + 1 and result[0] == Score {} and every at in 0..scores.size {
+    result[at + 1].exact().minus(result[at].exact()) == scores[at].exact()
+  }
+
+  var totals: List<Score> = [Score {}]
+  totals.reserve(scores.size)
+  for at, score in scores {
+    invariant totals.size == at + 1 and totals[at].exact() == sum_of(scores[..at])
+
+    totals.push(totals[at].plus(score))
+  }
+
+  totals
+}

@@ -9,11 +9,17 @@ spec fn has_cues(overlay: Overlay, cues: [Cue]) -> Bool {
   overlay.cues is some(own) and own == cues
 }
 
-// A precondition can't call `Rect.is_inside`, since an importer's proofs don't know that it
-// returns.
-spec fn lies_in(inner: Rect, outer: Rect) -> Bool {
-  outer.x <= inner.x <= inner.x + inner.width <= outer.x + outer.width
-    and outer.y <= inner.y <= inner.y + inner.height <= outer.y + outer.height
+// What the cue fills in this position.
+spec fn rect_in(overlay: Overlay, cue: Cue, position: Int) -> Rect {
+  (cue.rects else overlay.positions).get(position) else Rect { x: 0, y: 0, width: 0, height: 0 }
+}
+
+spec fn cost_in(overlay: Overlay, cue: Cue, position: Int, regions: [Region]) -> Int {
+  rules.covering(regions, rect_in(overlay, cue, position), cue.during.start, cue.during.end)
+}
+
+spec fn blocked_in(overlay: Overlay, cue: Cue, position: Int, obstacles: [Obstacle]) -> Int {
+  time_blocked(obstacles, rect_in(overlay, cue, position), cue.during.start, cue.during.end)
 }
 
 // What the cue adds to a path that has it in this position, apart from any move.
@@ -24,9 +30,9 @@ spec fn score_in(
   regions: [Region],
   obstacles: [Obstacle],
 ) -> Total {
-  rect = (cue.rects else overlay.positions).get(position) else return Total {}
   is_broken = cue.pin is some(pinned) and pinned != position
-  score_under(rect, cue.during, regions, obstacles).plus(penalty_for(Int(is_broken)))
+  score_under(rect_in(overlay, cue, position), cue.during, regions, obstacles)
+    .plus(penalty_for(Int(is_broken)))
 }
 
 spec fn penalty_for(broken_pins: Int) -> Total { Total { penalty: pin_penalty * broken_pins } }
@@ -36,6 +42,49 @@ spec fn score_under(rect: Rect, during: Span, regions: [Region], obstacles: [Obs
     penalty: time_blocked(obstacles, rect, during.start, during.end),
     cost: rules.covering(regions, rect, during.start, during.end),
   }
+}
+
+spec fn are_scores_of(
+  row: [Score],
+  overlay: Overlay,
+  cues: [Cue],
+  position: Int,
+  regions: [Region],
+  obstacles: [Obstacle],
+) -> Bool {
+  row.size == cues.size and every at in 0..cues.size {
+    row[at].exact() == score_in(overlay, cues[at], position, regions, obstacles)
+  }
+}
+
+// The row is as it was before, except that the ticks for which these cues are blocked have been
+// added.
+spec fn has_collisions(
+  row: [Score],
+  before: [Score],
+  overlay: Overlay,
+  cues: [Cue],
+  position: Int,
+  obstacles: [Obstacle],
+) -> Bool {
+  row.size == before.size and every at in 0..row.size {
+    ticks = if at < cues.size { blocked_in(overlay, cues[at], position, obstacles) } else { 0 }
+    row[at].exact() == before[at].exact().plus(Total { penalty: ticks })
+  }
+}
+
+spec fn sum_of(scores: [Score]) -> Total {
+  Total {
+    penalty: scores.sum(score => score.penalty),
+    cost: scores.sum(score => score.cost),
+    moves: scores.sum(score => score.moves),
+  }
+}
+
+// No running total overflows. A precondition can't say `are_scores_of` instead, since an importer's
+// proofs don't know that `Rect.overlaps` returns.
+spec fn can_add_up(scores: [Score]) -> Bool {
+  every end in 0..=scores.size { is_chargeable(sum_of(scores[..end]), 1 << 62) }
 }
 
 spec fn are_totals_of(
@@ -95,37 +144,6 @@ spec fn block_the_same(nearby: [Obstacle], all: [Obstacle], span: Span) -> Bool 
   }
 }
 
-spec fn are_blocked_times(
-  blocked: [List<Int>?],
-  overlay: Overlay,
-  cues: [Cue],
-  obstacles: [Obstacle],
-) -> Bool {
-  blocked.size == cues.size
-    and every at in 0..cues.size { are_times_of(blocked[at], overlay, cues[at], obstacles) }
-}
-
-spec fn are_times_of(
-  blocked: List<Int>?,
-  overlay: Overlay,
-  cue: Cue,
-  obstacles: [Obstacle],
-) -> Bool {
-  rects = cue.rects else overlay.positions
-  every position in 0..rects.size {
-    ticks = time_blocked(obstacles, rects[position], cue.during.start, cue.during.end)
-    if blocked is some(times) { times.get(position) == ticks } else { ticks == 0 }
-  }
-}
-
-// A precondition can't say `are_times_of`, since an importer's proofs don't know that
-// `Rect.overlaps` returns.
-spec fn could_be_times_of(blocked: List<Int>?, overlay: Overlay, cue: Cue) -> Bool {
-  times = blocked else return true
-  times.size == overlay.positions.size
-    and every ticks in times { 0 <= ticks <= cue.during.end - cue.during.start }
-}
-
 spec fn time_shared(a: Span, b: Span) -> Int { max(min(a.end, b.end) - max(a.start, b.start), 0) }
 
 // What one region adds to the cost of filling `rect` for this time.
@@ -183,6 +201,14 @@ proof fn tick_counts_once(spans: [Span], during: Span, shorter: Span) {
   if spans.size > 0 { tick_counts_once(spans[..spans.size - 1], during, shorter) }
 }
 
+proof fn nearby_ones_suffice(overlay: Overlay, cue: Cue, nearby: [Obstacle], all: [Obstacle]) {
+  require block_the_same(nearby, all, cue.during)
+  claim every position in 0..overlay.positions.size {
+    blocked_in(overlay, cue, position, all)
+      == if nearby.size == 0 { 0 } else { blocked_in(overlay, cue, position, nearby) }
+  }
+}
+
 proof fn cue_is_chargeable(rect: Rect, during: Span, regions: [Region], obstacles: [Obstacle]) {
   require regions.size <= max_regions
   claim is_chargeable(score_under(rect, during, regions, obstacles), during.end - during.start)
@@ -191,6 +217,33 @@ proof fn cue_is_chargeable(rect: Rect, during: Span, regions: [Region], obstacle
 
   if during.start < during.end {
     cue_is_chargeable(rect, Span { start: during.start, end: during.end - 1 }, regions, obstacles)
+  }
+}
+
+// No cue scores more than its time allows, and their times don't overlap.
+proof fn scores_fit(
+  row: [Score],
+  overlay: Overlay,
+  cues: [Cue],
+  position: Int,
+  regions: [Region],
+  obstacles: [Obstacle],
+  end: Int,
+) {
+  require regions.size <= max_regions, has_cues(overlay, cues), 1 <= end <= cues.size
+  require are_scores_of(row, overlay, cues, position, regions, obstacles)
+  claim is_chargeable(sum_of(row[..end]), cues[end - 1].during.end - cues[0].during.start)
+  claim every each in 0..=end { is_chargeable(sum_of(row[..each]), 1 << 62) }
+  decreases end
+
+  cue_is_chargeable(
+    rect_in(overlay, cues[end - 1], position),
+    cues[end - 1].during,
+    regions,
+    obstacles,
+  )
+  if end > 1 {
+    scores_fit(row, overlay, cues, position, regions, obstacles, end - 1)
   }
 }
 
@@ -210,12 +263,7 @@ proof fn problem_is_steady(
       is_chargeable(problem.charged(position, at, at + 1), problem.time(at + 1) - problem.time(at))
     }
   } by {
-    cue_is_chargeable(
-      (cues[at].rects else overlay.positions)[position],
-      cues[at].during,
-      regions,
-      obstacles,
-    )
+    cue_is_chargeable(rect_in(overlay, cues[at], position), cues[at].during, regions, obstacles)
   }
 }
 
@@ -260,6 +308,10 @@ proof fn scores_agree(
   claim problem.score_of(positions)
     == ranking.score_of(overlay, placements, regions, obstacles, prices)
       .plus(penalty_for(rules.pins_broken(overlay, placements)))
+
+  prove every at in 0..cues.size {
+    placements[at].rect == rect_in(overlay, cues[at], positions[at])
+  }
 
   prove every at in 0..cues.size {
     problem.charged(positions[at], at, at + 1)
