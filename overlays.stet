@@ -7,6 +7,7 @@ import ./planner/coverage
 import ./planner/geometry
 import ./planner/moves
 import ./planner/overlay as model
+import ./planner/refusal
 import ./planner/rules
 import ./planner/span_index { SpanIndex }
 import ./planner/timeline as picture
@@ -28,7 +29,7 @@ pub type Overlay = model.Overlay
 pub type Placement = model.Placement
 pub type Track = model.Track
 pub type Cover = coverage.Cover
-pub type NoRoom = turns.NoRoom
+pub type NoRoom = refusal.NoRoom
 
 pub data Plan {
   // A track for each overlay, in the order that they were given.
@@ -78,7 +79,7 @@ pub fn plan(timeline: Timeline, overlays: [Overlay], move_costs: MoveCosts) -> P
 
   // One is only refused if they or its pins leave it no path, and never if it has a position to
   // itself and no pin to another.
-  claim if fails NoRoom(refusal) { turns.is_justified(refusal, job) }
+  claim if fails NoRoom(refused) { refusal.is_justified(refused, job) }
   claim if every i in 0..overlays.size { rules.has_own_place(overlays, i) } { succeeds }
 
   // `covered` has just the ticks at which an overlay is over something important.

@@ -5,46 +5,15 @@ part proofs/turns
 import ./cue_placing { BrokenPin, best_cue_track }
 import ./geometry { Rect, Span, Tick, are_in_sequence }
 import ./moves { MoveCosts, MovePrices }
-import ./obstacle { Collision, Obstacle, find_collisions, is_blocked, runs_into, time_blocked }
+import ./obstacle { Obstacle, is_blocked, misses_all, time_blocked }
 import ./overlay { Overlay, Placement, Track }
 import ./plain_placing { best_plain_track }
 import ./ranking
+import ./refusal { NoRoom, is_justified }
 import ./rules { Job, goes_before }
 import ./screen { Screen, is_near }
 import ./span_index { SpanIndex }
 import ./timeline { Region, Timeline, max_regions }
-
-// Every path that an overlay may take runs into one that was placed before it. The path that does
-// so for the least time meets `blocker` at the tick `at`. Both overlays are given by index and by
-// name.
-//
-// If its pins need a move that it may not make, it's its own blocker. `at` is then the start of a
-// cue whose pin is broken, on a path that breaks the fewest.
-pub data NoRoom { overlay: Size, name: Text, blocker: Size, blocker_name: Text, at: Tick }
-
-NoRoom is Shown {
-  fn text(self) -> Text {
-    if @blocker == @overlay {
-      return "\"{@name}\" can't move enough to keep all its pins, such as the one at tick {@at}"
-    }
-
-    "there's no room for \"{@name}\": \"{@blocker_name}\" is in its way at tick {@at}"
-  }
-}
-
-// All that the refusal says is true.
-pub spec fn is_justified(refusal: NoRoom, job: Job) -> Bool {
-  job.overlays.get(refusal.overlay)?.name == refusal.name
-    and job.overlays.get(refusal.blocker)?.name == refusal.blocker_name
-    and any tracks: List<Track> {
-      job.has_no_room(tracks, refusal.overlay)
-        and if refusal.blocker == refusal.overlay {
-          rules.is_overpinned(job.overlays[refusal.overlay], refusal.at)
-        } else {
-          job.is_in_the_way(tracks, refusal.overlay, refusal.blocker, refusal.at)
-        }
-    }
-}
 
 // Returns a track for each overlay. `region_times` is an index of the timeline's regions.
 pub fn place_all(
@@ -65,92 +34,25 @@ pub fn place_all(
     every i in 0..overlays.size { job.is_cheapest(result, i) }
   }
 
-  claim if fails NoRoom(refusal) {
-    is_justified(refusal, job) and not rules.has_own_place(overlays, refusal.overlay)
+  claim if fails NoRoom(refused) {
+    is_justified(refused, job) and not rules.has_own_place(overlays, refused.overlay)
   }
 
   prices = MovePrices.new(move_costs, timeline.scene_changes)
   var tracks = List.filled(overlays.size, Track { placements: [], cost: 0 }), screen = Screen.new()
   order = priority_order(overlays)
   for turn, index in order {
-    invariant tracks.size == overlays.size
-    invariant every i in order[..turn] { rules.keeps_own_rules(overlays[i], tracks[i]) }
-    invariant shows_all(screen, tracks)
-    invariant rules.all_stay_apart(tracks)
-    invariant every i in order[..turn] { job.is_cheapest(tracks, i) }
-    invariant every i in order[turn..] { tracks[i].placements.size == 0 }
+    invariant has_placed(job, screen, tracks, order, turn)
 
-    overlay = overlays[index]
-    times = overlay.times_on_screen()
-    regions = regions_during(times, region_times, timeline.regions)
-    obstacles = screen.obstacles_near(overlay.positions, times)
-    prove has_turn(job, tracks, index) by { turn_has_come(job, tracks, order, turn) }
-    prove times == times_of(overlay)
-    prove every other in 0..tracks.size {
-      every placement in tracks[other].placements {
-        if is_near(placement, overlay.positions, times) {
-          obstacles.has(Obstacle { overlay: other, placement })
-        }
-      }
-    }
-
-    prove are_obstacles_of(job, tracks, index, obstacles)
-    track = best_track(overlay, regions, obstacles, prices) catch BrokenPin { at } {
-      proof pins_leave_no_room(job, tracks, index, at)
-      proof own_place_is_room(job, tracks, index)
-      name = overlay.name
-      fail NoRoom { overlay: index, name, blocker: index, blocker_name: name, at }
-    }
-
-    if collision_to_report(find_collisions(track, obstacles), overlays) is some(collision) {
-      proof refusal_is_right(job, tracks, index, regions, obstacles, prices, track, collision)
-      proof own_place_is_room(job, tracks, index)
-      fail NoRoom {
-        overlay: index,
-        name: overlay.name,
-        blocker: collision.overlay,
-        blocker_name: overlays[collision.overlay].name,
-        at: collision.at,
-      }
-    }
-
-    proof track_is_cheapest(job, tracks, index, regions, obstacles, prices, track)
-    proof open_paths_miss_all(job, tracks, index, obstacles, track)
-    proof all_still_stay_apart(job, tracks, index, track)
-    prove every i in order[..turn] { job.is_cheapest(tracks.with_item_at(index, track), i) } by {
-      later_track_changes_nothing(job, tracks, i, index, track)
-    }
-
+    around = surroundings_of(overlays[index], timeline.regions, region_times, screen)
+    proof turn_begins(job, screen, tracks, order, turn, around, prices)
+    track = clear_track(overlays, index, around, prices)
+    proof turn_ends(job, tracks, order, turn, around, prices, track)
     screen.add(index, track)
     tracks[index] = track
   }
 
   tracks
-}
-
-fn best_track(
-  overlay: Overlay,
-  regions: [Region],
-  obstacles: [Obstacle],
-  prices: MovePrices,
-) -> Track fails BrokenPin {
-  proved require regions.size <= max_regions
-  claim never panics
-  claim if succeeds { ranking.is_best(overlay, result, regions, obstacles, prices) }
-  claim if fails BrokenPin(broken) { rules.is_overpinned(overlay, broken.at) }
-
-  cues = overlay.cues else return best_plain_track(overlay, regions, obstacles, prices)
-  best_cue_track(overlay, cues, regions, obstacles, prices)
-}
-
-// Picks the overlay whose time starts first, and then the first tick at which it's in the way.
-fn collision_to_report(collisions: [Collision], overlays: [Overlay]) -> Collision? {
-  proved require every each in collisions { each.overlay < overlays.size }
-  claim never panics
-  claim (result is none) == collisions.is_empty()
-  claim if result is some(chosen) { collisions.has(chosen) }
-
-  collisions.min_by(each => (overlays[each.overlay].during.start, each.overlay, each.at))
 }
 
 fn priority_order(overlays: [Overlay]) -> List<Size> {
@@ -161,6 +63,27 @@ fn priority_order(overlays: [Overlay]) -> List<Size> {
   var order = List.filled_by(overlays.size, index => Size(index))
   order.sort_with((a, b) => overlays[a].priority > overlays[b].priority)
   order
+}
+
+// The regions and obstacles that can affect where one overlay goes.
+data Surroundings { regions: List<Region>, obstacles: List<Obstacle> }
+
+fn surroundings_of(
+  overlay: Overlay,
+  regions: [Region],
+  region_times: SpanIndex,
+  screen: Screen,
+) -> Surroundings {
+  proved require region_times.spans == regions.map(region => region.during)
+  claim result.regions.size <= regions.size
+  claim are_around(result, overlay, regions, screen)
+
+  times = overlay.times_on_screen()
+  prove times == times_of(overlay)
+  Surroundings {
+    regions: regions_during(times, region_times, regions),
+    obstacles: screen.obstacles_near(overlay.positions, times),
+  }
 }
 
 fn regions_during(times: [Span], region_times: SpanIndex, regions: [Region]) -> List<Region> {
@@ -182,4 +105,38 @@ fn regions_during(times: [Span], region_times: SpanIndex, regions: [Region]) -> 
   }
 
   found
+}
+
+// Returns the best track for the overlay at `index`, or fails if that breaks a pin or runs into an
+// obstacle.
+fn clear_track(overlays: [Overlay], index: Size, around: Surroundings, prices: MovePrices) -> Track
+    fails NoRoom {
+  proved require index < overlays.size and around.regions.size <= max_regions
+  proved require every each in around.obstacles { each.overlay < overlays.size }
+  claim never panics
+  claim if succeeds { is_clear_track(result, overlays[index], around, prices) }
+  claim if fails NoRoom(refused) { is_refusal_of(refused, overlays, index, around, prices) }
+
+  Surroundings { regions, obstacles } = around
+  track = best_track(overlays[index], regions, obstacles, prices) catch BrokenPin { at } {
+    fail refusal.for_pin(overlays, index, at)
+  }
+
+  if refusal.for_collision(overlays, index, track, obstacles) is some(refused) { fail refused }
+  track
+}
+
+fn best_track(
+  overlay: Overlay,
+  regions: [Region],
+  obstacles: [Obstacle],
+  prices: MovePrices,
+) -> Track fails BrokenPin {
+  proved require regions.size <= max_regions
+  claim never panics
+  claim if succeeds { ranking.is_best(overlay, result, regions, obstacles, prices) }
+  claim if fails BrokenPin(broken) { rules.is_overpinned(overlay, broken.at) }
+
+  cues = overlay.cues else return best_plain_track(overlay, regions, obstacles, prices)
+  best_cue_track(overlay, cues, regions, obstacles, prices)
 }

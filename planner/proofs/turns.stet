@@ -73,9 +73,183 @@ spec fn have_same_gap_prices(job: Job, prices: MovePrices) -> Bool {
   }
 }
 
-spec fn misses_all(placements: [Placement], obstacles: [Obstacle]) -> Bool {
-  every obstacle in obstacles {
-    every placement in placements { not rules.collide(placement, obstacle.placement) }
+// The overlays before this turn have their cheapest tracks, which are on the screen. The rest have
+// none yet.
+spec fn has_placed(job: Job, screen: Screen, tracks: [Track], order: [Size], turn: Int) -> Bool {
+  shows_all(screen, tracks) and are_right_until(job, tracks, order, turn)
+}
+
+spec fn are_right_until(job: Job, tracks: [Track], order: [Size], turn: Int) -> Bool {
+  0 <= turn <= order.size
+    and tracks.size == job.overlays.size
+    and rules.all_stay_apart(tracks)
+    and (every i in order[..turn] { job.is_cheapest(tracks, i) })
+    and every i in order[turn..] { i < tracks.size and tracks[i].placements.size == 0 }
+}
+
+spec fn are_around(
+  around: Surroundings,
+  overlay: Overlay,
+  regions: [Region],
+  screen: Screen,
+) -> Bool {
+  cost_the_same(around.regions, regions, times_of(overlay))
+    and (every each in around.obstacles { screen.has(each) })
+    and every each: Obstacle {
+      if screen.has(each) and is_near(each.placement, overlay.positions, times_of(overlay)) {
+        around.obstacles.has(each)
+      }
+    }
+}
+
+spec fn is_clear_track(
+  track: Track,
+  overlay: Overlay,
+  around: Surroundings,
+  prices: MovePrices,
+) -> Bool {
+  ranking.is_best(overlay, track, around.regions, around.obstacles, prices)
+    and misses_all(track.placements, around.obstacles)
+}
+
+// The overlay can't keep its pins, or else its best track meets the blocker.
+spec fn is_refusal_of(
+  refused: NoRoom,
+  overlays: [Overlay],
+  index: Int,
+  around: Surroundings,
+  prices: MovePrices,
+) -> Bool {
+  0 <= index < overlays.size
+    and refused.overlay == index
+    and refusal.has_right_names(refused, overlays)
+    and ((refused.blocker == index and rules.is_overpinned(overlays[index], refused.at))
+      or any track: Track {
+        is_best_but_blocked(track, refused, overlays[index], around, prices)
+      })
+}
+
+spec fn is_best_but_blocked(
+  track: Track,
+  refused: NoRoom,
+  overlay: Overlay,
+  around: Surroundings,
+  prices: MovePrices,
+) -> Bool {
+  ranking.is_best(overlay, track, around.regions, around.obstacles, prices)
+    and not misses_all(track.placements, around.obstacles)
+    and refusal.meets(track, around.obstacles, refused.blocker, refused.at)
+}
+
+spec fn are_refusals_justified(
+  job: Job,
+  index: Int,
+  around: Surroundings,
+  prices: MovePrices,
+) -> Bool {
+  every refused: NoRoom {
+    if is_refusal_of(refused, job.overlays, index, around, prices) {
+      is_justified(refused, job) and not rules.has_own_place(job.overlays, index)
+    }
+  }
+}
+
+// The surroundings stand for the whole job, so a refusal that's right for them is justified.
+proof fn turn_begins(
+  job: Job,
+  screen: Screen,
+  tracks: [Track],
+  order: [Size],
+  turn: Int,
+  around: Surroundings,
+  prices: MovePrices,
+) {
+  require 0 <= turn < order.size,
+    is_in_turn(job.overlays, order),
+    has_placed(job, screen, tracks, order, turn)
+  require every i in 0..tracks.size { order.has(i) }, every i in order { i < tracks.size }
+  require tracks.size <= Size.max_items()
+
+  spec index = order[turn]
+
+  require are_around(around, job.overlays[index], job.timeline.regions, screen)
+
+  claim has_turn(job, tracks, index) and are_obstacles_of(job, tracks, index, around.obstacles)
+  claim are_refusals_justified(job, index, around, prices)
+
+  overlay = job.overlays[index]
+  turn_has_come(job, tracks, order, turn)
+  prove every other in 0..tracks.size {
+    every placement in tracks[other].placements {
+      if is_near(placement, overlay.positions, times_of(overlay)) {
+        around.obstacles.has(Obstacle { overlay: other, placement })
+      }
+    }
+  }
+
+  refusals_are_justified(job, tracks, index, around, prices)
+}
+
+proof fn refusals_are_justified(
+  job: Job,
+  tracks: [Track],
+  index: Int,
+  around: Surroundings,
+  prices: MovePrices,
+) {
+  require has_turn(job, tracks, index), are_obstacles_of(job, tracks, index, around.obstacles)
+  require tracks.size <= Size.max_items()
+  claim are_refusals_justified(job, index, around, prices)
+
+  overlay = job.overlays[index]
+  prove every at: Tick {
+    if rules.is_overpinned(overlay, at) { job.has_no_room(tracks, index) }
+  } by {
+    pins_leave_no_room(job, tracks, index, at)
+  }
+
+  prove every refused: NoRoom, track: Track {
+    if is_best_but_blocked(track, refused, overlay, around, prices) {
+      job.has_no_room(tracks, index)
+        and job.is_in_the_way(tracks, index, refused.blocker, refused.at)
+    }
+  } by {
+    blocker_is_in_the_way(
+      job, tracks, index, around.regions, around.obstacles, prices, track, refused,
+    )
+  }
+
+  if job.has_no_room(tracks, index) { own_place_is_room(job, tracks, index) }
+}
+
+// A track that's best in its surroundings is cheapest in the whole job, and the earlier ones still
+// are.
+proof fn turn_ends(
+  job: Job,
+  tracks: [Track],
+  order: [Size],
+  turn: Int,
+  around: Surroundings,
+  prices: MovePrices,
+  track: Track,
+) {
+  require 0 <= turn < order.size,
+    is_in_turn(job.overlays, order),
+    are_right_until(job, tracks, order, turn)
+
+  spec index = order[turn]
+
+  require has_turn(job, tracks, index), are_obstacles_of(job, tracks, index, around.obstacles)
+  require is_view_of(job, job.overlays[index], around.regions, prices)
+  require is_clear_track(track, job.overlays[index], around, prices)
+
+  claim are_right_until(job, tracks.with_item_at(index, track), order, turn + 1)
+
+  track_is_cheapest(job, tracks, index, around.regions, around.obstacles, prices, track)
+  open_paths_miss_all(job, tracks, index, around.obstacles, track)
+  all_still_stay_apart(job, tracks, index, track)
+  prove every i in order[..turn] { job.is_cheapest(tracks.with_item_at(index, track), i) } by {
+    later_track_changes_nothing(job, tracks, i, index, track)
   }
 }
 
@@ -291,7 +465,7 @@ proof fn collision_times_agree(
   }
 }
 
-proof fn refusal_is_right(
+proof fn blocker_is_in_the_way(
   job: Job,
   tracks: [Track],
   index: Int,
@@ -299,7 +473,7 @@ proof fn refusal_is_right(
   obstacles: [Obstacle],
   prices: MovePrices,
   track: Track,
-  collision: Collision,
+  refused: NoRoom,
 ) {
   require has_turn(job, tracks, index), are_obstacles_of(job, tracks, index, obstacles)
 
@@ -307,12 +481,10 @@ proof fn refusal_is_right(
 
   require ranking.is_best(overlay, track, regions, obstacles, prices),
     not misses_all(track.placements, obstacles)
-  require any each in obstacles {
-    each.overlay == collision.overlay and runs_into(track, each.placement, collision.at)
-  }
+  require refusal.meets(track, obstacles, refused.blocker, refused.at)
 
   claim job.has_no_room(tracks, index)
-  claim job.is_in_the_way(tracks, index, collision.overlay, collision.at)
+  claim job.is_in_the_way(tracks, index, refused.blocker, refused.at)
 
   missing_all_takes_no_time(track.placements, obstacles)
   prove every path: Track {
