@@ -196,8 +196,10 @@ fn rects_in(overlay: Overlay, cues: [Cue], position: Size) -> List<Rect> {
 // `rects` has what each cue fills.
 fn charge_for(region: Region, cues: [Cue], rects: [Rect], edit costs: List<i128>) {
   proved require are_in_sequence(cues.map(cue => cue.during))
-  proved require cues.size == rects.size == costs.size
-    and every cost in costs { 0 <= cost <= 1 << 124 }
+
+  // Testing this once spares the loop two tests for each cue.
+  require cues.size == rects.size == costs.size
+  proved require every cost in costs { 0 <= cost <= 1 << 124 }
   claim never panics
   claim costs.size == cues.size and every i in 0..costs.size {
     costs[i] == (old costs)[i] + owed(region, rects[i], cues[i].during)
