@@ -3,6 +3,7 @@
 // marks unless an argument gives the number.
 
 import overlays { Rect, Region, Span }
+import ./support/arguments
 import ./support/timing { check_time }
 import ./support/videos { boxes, check_totals, frames, planned, time_to_plan, words }
 
@@ -12,7 +13,7 @@ fn mark(start: Int) -> Region {
 }
 
 fn main() {
-  count = if Env.args() is [arg] { arg.to_int() else panic("give a number of marks") } else { 1000 }
+  count = arguments.number_or(1000)
 
   shown = words()
   early = boxes() + List.filled(count, mark(0))

@@ -5,18 +5,22 @@
 
 import overlays { Cue, MoveCosts, Overlay, Rect, Region, Span, Timeline, Track }
 import random
+import ./support/arguments
+import ./support/timing { timed }
+import ./support/videos { rows }
 
 const frames_per_cue = 90
 
-fn frames(start: Int, end: Int, frame: Int) -> Span {
-  Span { start: start * frame, end: end * frame }
+// `start` and `end` are in frames, and `scale` is the number of ticks in one.
+fn in_ticks(start: Int, end: Int, scale: Int) -> Span {
+  Span { start: start * scale, end: end * scale }
 }
 
-fn lecture(cues: Int, frame: Int) -> Timeline {
+fn lecture(cues: Int, scale: Int) -> Timeline {
   var rng = random.new(1), timeline = Timeline {}, x = 0, y = 0
   for at in 0..cues * frames_per_cue {
     if rng.below(200) == 0 {
-      timeline.scene_changes.push(at * frame)
+      timeline.scene_changes.push(at * scale)
       (x, y) = (rng.below(1300), rng.below(500))
     }
 
@@ -25,7 +29,7 @@ fn lecture(cues: Int, frame: Int) -> Timeline {
     is_figure = rng.below(1000) == 0
     timeline.regions.push(Region {
       rect: Rect { x, y, width: 600, height: 600 },
-      during: frames(at, at + (if is_figure { rng.below(10_000) } else { 1 }), frame),
+      during: in_ticks(at, at + (if is_figure { rng.below(10_000) } else { 1 }), scale),
     })
   }
 
@@ -39,43 +43,40 @@ fn pin_of(cue: Int) -> Size? {
 }
 
 // Half of the cues are one line of text, each of its own width.
-fn captions(count: Int, frame: Int, has_pins: Bool) -> Overlay {
-  positions = [940, 40, 340, 640].map(y => Rect { x: 360, y, width: 1200, height: 100 })
+fn captions(count: Int, scale: Int, has_pins: Bool) -> Overlay {
+  positions = rows([940, 40, 340, 640])
   var rng = random.new(2), cues = List<Cue>()
   for at in 0..count {
     (start, end) = (at * frames_per_cue, (at + 1) * frames_per_cue - rng.below(2) * rng.below(40))
     width = 200 + rng.below(1000)
     line = positions.map(whole => Rect { ..whole, width, height: 50 })
     cues.push(Cue {
-      during: frames(start, end, frame),
+      during: in_ticks(start, end, scale),
       rects: if at % 2 == 0 { line } else { none },
       pin: if has_pins { pin_of(at) } else { none },
     })
   }
 
-  during = frames(0, count * frames_per_cue, frame)
-  Overlay { name: "captions", during, positions, min_hold: 125 * frame, cues }
+  during = in_ticks(0, count * frames_per_cue, scale)
+  Overlay { name: "captions", during, positions, min_hold: 125 * scale, cues }
 }
 
-// `frame` is the number of ticks in one.
-fn timed_track(cues: Int, frame: Int, has_pins: Bool) -> Track {
-  (timeline, shown) = (lecture(cues, frame), captions(cues, frame, has_pins))
+fn timed_track(cues: Int, scale: Int, has_pins: Bool) -> Track {
+  (timeline, shown) = (lecture(cues, scale), captions(cues, scale, has_pins))
 
-  began = Clock.monotonic()
-  costs = MoveCosts { mid_scene: 1000 * frame, at_scene_change: 100 * frame }
-  plan = overlays.plan(timeline, [shown], costs)
-  took = Clock.monotonic() - began
+  costs = MoveCosts { mid_scene: 1000 * scale, at_scene_change: 100 * scale }
+  (plan, took) = timed(() => overlays.plan(timeline, [shown], costs))
 
   stays = plan.tracks[0].placements.chunks_by(placement => placement.position).size
   Console.print(
-    "{cues} cues and {timeline.regions.size} regions at {25 * frame} ticks a second took {took}"
+    "{cues} cues and {timeline.regions.size} regions at {25 * scale} ticks a second took {took}"
   )
   Console.print("{stays} stays and {plan.covers.size} covers")
   plan.tracks[0]
 }
 
 fn main() {
-  cues = if Env.args() is [arg] { arg.to_int() else panic("give a number of cues") } else { 3000 }
+  cues = arguments.number_or(3000)
 
   for has_pins in [false, true] {
     Console.print(if has_pins { "With pins:" } else { "With no pins:" })

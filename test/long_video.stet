@@ -4,6 +4,9 @@
 
 import overlays { MoveCosts, Overlay, Plan, Rect, Region, Span, Timeline }
 import random
+import ./support/arguments
+import ./support/timing { timed }
+import ./support/videos { rows }
 
 const second = 1_000_000
 
@@ -48,12 +51,11 @@ fn busy_overlays(length: Int) -> List<Overlay> {
     Overlay { name: "inset", during, positions: grid, min_hold: 5 * second },
   ]
 
-  rows = [940, 40, 500].map(y => Rect { x: 360, y, width: 1200, height: 100 })
   for start in 0..length by 2 * second {
     shown.push(Overlay {
       name: "caption",
       during: Span { start, end: start + 2 * second },
-      positions: rows,
+      positions: rows([940, 40, 500]),
       min_hold: second,
       priority: -1,
     })
@@ -87,19 +89,12 @@ fn itemized_cost(plan: Plan, timeline: Timeline, costs: MoveCosts) -> Int {
 }
 
 fn main() {
-  minutes = if Env.args() is [arg] {
-    arg.to_int() else panic("give a number of minutes")
-  } else {
-    180
-  }
-
+  minutes = arguments.number_or(180)
   timeline = busy_timeline(minutes * 60 * second)
   shown = busy_overlays(minutes * 60 * second)
 
-  began = Clock.monotonic()
   costs = MoveCosts { mid_scene: 100 * second, at_scene_change: 10 * second }
-  plan = overlays.plan(timeline, shown, costs)
-  took = Clock.monotonic() - began
+  (plan, took) = timed(() => overlays.plan(timeline, shown, costs))
 
   cost = plan.tracks.sum(track => track.cost)
   if cost != itemized_cost(plan, timeline, costs) { panic("the plan's cost doesn't add up") }

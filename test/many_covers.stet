@@ -5,11 +5,13 @@
 import overlays { Cue, MoveCosts, Overlay, Rect, Region, Span, Timeline }
 import random
 import unix { Process }
+import ./support/arguments
+import ./support/timing { timed }
 import ./support/videos { frames, rows, whole_video }
 
 fn main() {
-  numbers = Env.args().map(arg => arg.to_int() else panic("give a width and a number of frames"))
-  (width, length) = (numbers.get(0) else 600, numbers.get(1) else 1500)
+  width = arguments.number_or(600)
+  length = arguments.number_or(1500, at: 1)
 
   var rng = random.new(1), timeline = Timeline {}
   for start in 0..frames {
@@ -26,9 +28,8 @@ fn main() {
     cues,
   }
 
-  began = Clock.monotonic()
-  plan = overlays.plan(timeline, [captions], MoveCosts { mid_scene: 1000, at_scene_change: 100 })
-  took = Clock.monotonic() - began
+  costs = MoveCosts { mid_scene: 1000, at_scene_change: 100 }
+  (plan, took) = timed(() => overlays.plan(timeline, [captions], costs))
 
   :ok(_, _, peak) = Process.resource_usage() else panic("the memory can't be measured")
   Console.print("{plan.covers.size} covers took {took} and {peak / 1_000_000} MB")

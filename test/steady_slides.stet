@@ -1,5 +1,5 @@
-// The slowest kind of input that's known, on a clock of frames and then of microseconds. It's 500
-// slides unless an argument gives the number.
+// Plans slides for which a fine clock is slow, on a clock of frames and then of microseconds. It's
+// 500 slides unless an argument gives the number.
 //
 // Each slide lasts just the overlay's minimum time and makes it change sides, so when it makes one
 // move decides when it can make all the rest. Each slide also adds a time that could be the best
@@ -7,6 +7,8 @@
 
 import overlays { MoveCosts, Overlay, Rect, Region, Span, Timeline }
 import random
+import ./support/arguments
+import ./support/timing { timed }
 
 fn side(slide: Int) -> Rect { Rect { x: slide % 2 * 100, y: 0, width: 100, height: 100 } }
 
@@ -28,9 +30,8 @@ fn time_plan(slides: Int, ticks_per_second: Int) {
     min_hold: length,
   }
 
-  began = Clock.monotonic()
-  plan = overlays.plan(timeline, [logo], MoveCosts { mid_scene: 0, at_scene_change: 0 })
-  took = Clock.monotonic() - began
+  costs = MoveCosts { mid_scene: 0, at_scene_change: 0 }
+  (plan, took) = timed(() => overlays.plan(timeline, [logo], costs))
 
   if plan.covers.any(cover => timeline.regions[cover.region].weight > 1) {
     panic("it covers a figure that it could have dodged")
@@ -40,11 +41,6 @@ fn time_plan(slides: Int, ticks_per_second: Int) {
 }
 
 fn main() {
-  slides = if Env.args() is [arg] {
-    arg.to_int() else panic("give a number of slides")
-  } else {
-    500
-  }
-
+  slides = arguments.number_or(500)
   for ticks_per_second in [25, 1_000_000] { time_plan(slides, ticks_per_second) }
 }

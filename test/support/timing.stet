@@ -1,12 +1,19 @@
-// For scripts that check speed. They compare two times, since each alone depends on the machine.
+// For scripts that measure speed. A check compares two times, since each alone depends on the
+// machine.
 
 import unix { Process }
 
-// It's CPU time, since other scripts run beside this one.
-pub fn time_of<T: Owned, E>(work: fn() -> T fails E) -> Duration fails E {
+// Returns the work's result and how long it took. That's CPU time, since other scripts run beside
+// this one.
+pub fn timed<T: Owned, E>(work: fn() -> T fails E) -> (T, Duration) fails E {
   began = Process.read_clock(:thread)
-  _ = work()
-  (Process.read_clock(:thread) - began) / 1000 * 1us
+  answer = work()
+  (answer, (Process.read_clock(:thread) - began) / 1000 * 1us)
+}
+
+// This includes the time to free the result.
+pub fn time_of<T: Owned, E>(work: fn() -> T fails E) -> Duration fails E {
+  timed(() => { _ = work() }).1
 }
 
 // A busy machine's speed can halve from one second to the next. So the work and its limit are timed
