@@ -105,6 +105,7 @@ fn covers_by(
     invariant are_joined(covers)
     invariant every cover in covers { nearby[..at].has(cover.region) }
 
+    // The index gives no region twice.
     prove not nearby[..at].has(region)
     covers.append(hidden_spans(track, regions[region])
       .map(during => Cover { overlay, region, during }))

@@ -234,6 +234,7 @@ fn add_collisions(
   // cue would have to read them all, or search the whole screen again.
   index = SpanIndex.new(obstacles.map(obstacle => obstacle.placement.during))
   for at, cue in cues {
+    // The cues before this one have their collisions, and the rest are as they were.
     invariant scores.size == old scores.size and every each in 0..scores.size {
       has_collisions(scores[each], (old scores)[each], overlay, cues[..at], each, obstacles)
     }

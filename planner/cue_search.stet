@@ -37,6 +37,8 @@ pub fn best_route(problem: CueProblem) -> CueRoute {
   bests = find_bests(problem)
   positions = trace_back(bests)
   proof traced_path_is_best(problem, bests, positions, problem.count())
+
+  // The traced path scores no more than the best, and no less.
   proof no_path_beats_best(problem, bests, positions, problem.count())
 
   // What bounds the traced path from below bounds every other path too.

@@ -1,6 +1,6 @@
 // How good a path is, and how that changes from tick to tick.
 
-import ./geometry { Tick, first_tick, last_tick }
+import ./geometry { first_tick, last_tick }
 import ./total { Total, max_int }
 
 // Scores are compared field by field, and the lower one is better. `penalty` is for what no plan

@@ -79,7 +79,6 @@ fn surroundings_of(
   claim are_around(result, overlay, regions, screen)
 
   times = overlay.times_on_screen()
-  prove times == times_of(overlay)
   Surroundings {
     regions: regions_during(times, region_times, regions),
     obstacles: screen.obstacles_near(overlay.positions, times),

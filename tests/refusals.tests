@@ -4,7 +4,7 @@ import overlays { Cue, MoveCosts, NoRoom, Overlay, Rect, Timeline }
 import random
 import ./models { Way, model_ways, steps_of, try_every_stay }
 import ./stories { fixed, low, planned, span }
-import ./worlds { World, cued_world, pinned_world, random_world, shared_pixels }
+import ./worlds { cued_world, pinned_world, random_world, shared_pixels }
 
 test "a refusal names an earlier overlay that's really in the way then" {
   var rng = random.new(each(0..500))

@@ -2,9 +2,6 @@
 
 part of cue_placing
 
-import ../obstacle
-import ../ranking
-
 spec fn has_cues(overlay: Overlay, cues: [Cue]) -> Bool {
   overlay.cues is some(own) and own == cues
 }
@@ -280,6 +277,7 @@ proof fn paths_agree(
   all = track.placements
   prove are_in_sequence(cues.map(cue => cue.during))
   if overlay.is_still {
+    // Its shortest stay is its whole time, so the search never moves it.
     never_moving_is_still(all)
   } else {
     prove every at in 0..cues.size { problem.time(at) == all[at].during.start }

@@ -2,9 +2,6 @@
 
 part of plain_placing
 
-import ../obstacle
-import ../ranking
-
 spec fn is_tariff_of(tariff: Tariff, rect: Rect, regions: [Region], obstacles: [Obstacle]) -> Bool {
   every tick: Tick {
     tariff.rate_at(tick) == Total {

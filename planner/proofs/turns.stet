@@ -2,9 +2,6 @@
 
 part of turns
 
-import ../obstacle
-import ../ranking
-
 spec fn is_in_turn(overlays: [Overlay], order: [Size]) -> Bool {
   every j in 0..order.size {
     every i in 0..j { goes_before(overlays, order[i], order[j]) }
@@ -178,6 +175,8 @@ proof fn turn_begins(
   claim are_refusals_justified(job, index, around, prices)
 
   overlay = job.overlays[index]
+
+  // The overlays that have been placed are just those that go before this one.
   turn_has_come(job, tracks, order, turn)
   prove every other in 0..tracks.size {
     every placement in tracks[other].placements {
@@ -202,12 +201,6 @@ proof fn refusals_are_justified(
   claim are_refusals_justified(job, index, around, prices)
 
   overlay = job.overlays[index]
-  prove every at: Tick {
-    if rules.is_overpinned(overlay, at) { job.has_no_room(tracks, index) }
-  } by {
-    pins_leave_no_room(job, tracks, index, at)
-  }
-
   prove every refused: NoRoom, track: Track {
     if is_best_but_blocked(track, refused, overlay, around, prices) {
       job.has_no_room(tracks, index)
@@ -246,9 +239,12 @@ proof fn turn_ends(
   claim are_right_until(job, tracks.with_item_at(index, track), order, turn + 1)
 
   track_is_cheapest(job, tracks, index, around.regions, around.obstacles, prices, track)
+
+  // Missing the obstacles means missing every earlier track.
   open_paths_miss_all(job, tracks, index, around.obstacles, track)
   all_still_stay_apart(job, tracks, index, track)
   prove every i in order[..turn] { job.is_cheapest(tracks.with_item_at(index, track), i) } by {
+    // An overlay only has to stay clear of those before it.
     later_track_changes_nothing(job, tracks, i, index, track)
   }
 }
@@ -505,11 +501,6 @@ proof fn blocker_is_in_the_way(
   }
 
   prove job.collides_least(tracks, index, track)
-}
-
-proof fn pins_leave_no_room(job: Job, tracks: [Track], index: Int, at: Int) {
-  require has_turn(job, tracks, index), rules.is_overpinned(job.overlays[index], at)
-  claim job.has_no_room(tracks, index)
 }
 
 // Keeping still in a position of its own would be an open path.
