@@ -281,6 +281,12 @@ proof fn paths_agree(
     never_moving_is_still(all)
   } else {
     prove every at in 0..cues.size { problem.time(at) == all[at].during.start }
+
+    // With this step, the next one is quick to prove.
+    prove every j in 0..cues.size {
+      every i in 0..j { problem.time(i) < problem.time(j) }
+    }
+
     prove problem.holds_until(positions, cues.size) == rules.stays_long_enough(overlay, all)
   }
 }
