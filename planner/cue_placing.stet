@@ -249,7 +249,9 @@ fn add_collisions(
         has_collisions(scores[each], (old scores)[each], overlay, done, each, obstacles)
       }
 
-      scores[position][at].penalty += ticks_blocked(place(overlay, cue, position), nearby)
+      // Most positions aren't blocked, and reaching into each one's row is slow.
+      ticks = ticks_blocked(place(overlay, cue, position), nearby)
+      if ticks > 0 { scores[position][at].penalty += ticks }
     }
   }
 }
